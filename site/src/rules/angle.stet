@@ -1,0 +1,88 @@
+// The angle between one seed and the next. It's a fraction of whole numbers, so that two seeds
+// either have exactly the same pitch or they don't, and no rounding ever decides which.
+
+// The sliders and the dial move in ticks, which are thousandths of a degree.
+pub const ticks_per_degree = 1000
+pub const ticks_per_turn = 360 * ticks_per_degree
+
+// The finest fraction is one tick.
+pub type Parts = Int where 1 <= it <= ticks_per_turn
+
+// A turn is cut into `parts` equal parts, and the angle is `share` of them.
+pub type Angle { pub readonly share: Int, pub readonly parts: Parts } where 0 <= share < parts
+
+// Drops any whole turns, and puts what's left in its lowest terms.
+pub fn Angle.new(share: Int, parts: Parts) -> Angle {
+  claim result.share * parts == share.floor_mod(parts) * result.parts
+
+  within_turn = share.floor_mod(parts)
+  common = within_turn.gcd(parts)
+  Angle { share: within_turn / common, parts: parts / common }
+}
+
+// A seed's direction in parts of a turn, which is also its pitch in parts of an octave. Seeds are
+// numbered from 0, at the center.
+pub fn Angle.pitch(self, seed: Int) -> Int {
+  claim 0 <= result < @parts
+  claim (seed * @share - result) % @parts == 0
+
+  (seed * @share).floor_mod(@parts)
+}
+
+// Rounds to the nearest tick.
+pub fn Angle.ticks(self) -> Int { (2 * @share * ticks_per_turn + @parts) / (2 * @parts) }
+
+// Returns the simplest fraction that's less than half a tick away. That lets the dial land on a
+// fraction such as 1/7, which isn't a whole number of ticks.
+pub fn Angle.from_ticks(ticks: Int) -> Angle {
+  // The extra turn keeps both bounds above zero.
+  half_ticks = 2 * (ticks.floor_mod(ticks_per_turn) + ticks_per_turn)
+  low = Fraction { top: half_ticks - 1, bottom: 2 * ticks_per_turn }
+  high = Fraction { top: half_ticks + 1, bottom: 2 * ticks_per_turn }
+  simplest = simplest_between(low, high)
+  Angle(simplest.top, simplest.bottom)
+}
+
+data Fraction { top: Int, bottom: Int }
+
+// Follows the two continued fractions until they part. A bottom of 0 stands for infinity.
+fn simplest_between(low: Fraction, high: Fraction) -> Fraction {
+  whole = low.top / low.bottom
+  if (whole + 1) * high.bottom < high.top { return Fraction { top: whole + 1, bottom: 1 } }
+  rest = simplest_between(high.inverse_after(whole), low.inverse_after(whole))
+  Fraction { top: whole * rest.top + rest.bottom, bottom: rest.top }
+}
+
+// Takes `whole` away, and turns what's left upside down.
+fn Fraction.inverse_after(self, whole: Int) -> Fraction {
+  Fraction { top: @bottom, bottom: @top - whole * @bottom }
+}
+
+pub fn Angle.fraction_text(self) -> Text { "{@share}/{@parts}" }
+
+pub fn Angle.degrees_text(self) -> Text {
+  "{@ticks() / ticks_per_degree}.{(@ticks() % ticks_per_degree).zero_pad(3)}°"
+}
+
+pub table Mistake | advice: Str {
+  unreadable      | "Type a fraction of a turn, such as 7/12, or degrees, such as 137.5."
+  parts           | "The bottom of the fraction has to be from 1 to 360,000."
+  beyond_a_turn   | "The angle has to be from nothing up to one full turn."
+}
+
+// Reads a fraction of a turn, such as "7/12", or a number of degrees, such as "137.5".
+pub fn Angle.parse(text: Str) -> Angle {
+  (top, rest) = text.cut('/')
+  bottom = rest else return parse_degrees(text.trim())
+  share = top.trim().to_int() else fail Mistake.unreadable
+  number = bottom.trim().to_int() else fail Mistake.unreadable
+  parts = Parts.of(number) else fail Mistake.parts
+  if share < 0 or share > parts { fail Mistake.beyond_a_turn }
+  Angle(share, parts)
+}
+
+fn parse_degrees(text: Str) -> Angle {
+  degrees = (text.strip_suffix("°") else text).to_float() else fail Mistake.unreadable
+  if not (0.0 <= degrees <= 360.0) { fail Mistake.beyond_a_turn }
+  Angle.from_ticks((degrees * F64(ticks_per_degree)).round().to_int_clamped())
+}

@@ -1,0 +1,33 @@
+expect Angle(14, 24).fraction_text() == "7/12"
+expect Angle(12, 12).fraction_text() == "0/1"
+expect Angle(-5, 12) == Angle(7, 12)
+
+expect Angle(7, 12).degrees_text() == "210.000°"
+expect Angle(377, 987).degrees_text() == "137.508°"
+
+test "seven twelfths of a turn walks the circle of fifths" {
+  pitches = List.filled_by(13, seed => Angle(7, 12).pitch(seed))
+  expect pitches == [0, 7, 2, 9, 4, 11, 6, 1, 8, 3, 10, 5, 0]
+}
+
+test "the dial lands on simple fractions, and wraps round" {
+  expect Angle.from_ticks(51_429) == Angle(1, 7)
+  expect Angle.from_ticks(137_500) == Angle(55, 144)
+  expect Angle.from_ticks(360_000) == Angle(0, 1)
+  expect Angle.from_ticks(-90_000) == Angle(3, 4)
+}
+
+test "an angle reads back as the tick that it came from" (tick: Parts) {
+  expect Angle.from_ticks(tick).ticks() == tick % 360_000
+}
+
+test "an angle reads back from its own fraction" (share: u32, parts: Parts) {
+  angle = Angle(share, parts)
+  expect Angle.parse(angle.fraction_text()) == angle
+}
+
+expect Angle.parse(" 14 / 24 ") == Angle(7, 12)
+expect Angle.parse(each("210", "210.0°")) == Angle(7, 12)
+expect Angle.parse(each("", "7/", "/12", "a/b", "1.5/3", "1/2/3", "fifth")) fails :unreadable
+expect Angle.parse(each("1/0", "1/-2", "1/360001")) fails :parts
+expect Angle.parse(each("13/12", "-1/12", "361", "-1", "1e300")) fails :beyond_a_turn
