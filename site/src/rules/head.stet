@@ -1,0 +1,82 @@
+// A seed head as a keyboard: its seeds merged into keys, and the gaps between those.
+import ./angle { Angle }
+
+// Beyond this, a seed is too small to aim at.
+pub const max_seeds = 400
+
+pub type SeedCount = Int where 1 <= it <= max_seeds
+
+// A key is all the seeds that have one pitch. They lie on a spoke, from the first out to the last.
+pub data Key { pitch: Int, first_seed: Int, last_seed: Int }
+
+pub type Head {
+  pub readonly angle: Angle,
+  pub readonly seed_count: SeedCount,
+  pub readonly keys: List<Key>,
+}
+  // The keys start at the root and rise strictly, so no two have the same pitch.
+  claim @keys.size > 0 and @keys[0].pitch == 0
+  claim every high in 0..@keys.size {
+    every low in 0..high { @keys[low].pitch < @keys[high].pitch }
+  }
+  // Every seed is on a key of its own pitch, and there's no key without a seed.
+  claim every seed in 0..@seed_count {
+    any key in @keys { holds(key, @angle, seed) }
+  }
+  claim every key in @keys {
+    holds(key, @angle, key.first_seed)
+      and holds(key, @angle, key.last_seed)
+      and 0 <= key.first_seed
+      and key.last_seed < @seed_count
+  }
+
+spec fn holds(key: Key, angle: Angle, seed: Int) -> Bool {
+  key.pitch == angle.pitch(seed) and key.first_seed <= seed <= key.last_seed
+}
+
+pub fn Head.new(angle: Angle, seed_count: SeedCount) -> Head {
+  claim result.angle == angle and result.seed_count == seed_count
+
+  var head = Head { angle, seed_count: 1, keys: [Key { pitch: 0, first_seed: 0, last_seed: 0 }] }
+  while head.seed_count < seed_count { head.add_seed() }
+  head
+}
+
+pub fn Head.add_seed(edit self) {
+  require @seed_count < max_seeds
+  claim @angle == old @angle and @seed_count == old @seed_count + 1
+
+  seed = @seed_count
+  pitch = @angle.pitch(seed)
+  at = @keys.find_where(key => key.pitch >= pitch) else @keys.size
+  if at < @keys.size and @keys[at].pitch == pitch {
+    @keys[at].last_seed = seed
+  } else {
+    @keys.insert(at, Key { pitch, first_seed: seed, last_seed: seed })
+  }
+
+  @seed_count += 1
+}
+
+// The gap from each key up to the next, in parts of an octave. The last one ends on the root, an
+// octave up.
+pub fn Head.gaps(self) -> List<Int> {
+  claim result.size == @keys.size
+  claim every i in 0..result.size { result[i] == @gap_above(i) and result[i] > 0 }
+  claim result.sum() == @angle.parts
+
+  var gaps = List<Int>()
+  for i in 0..@keys.size {
+    invariant gaps.sum() == @pitch_at(i)
+
+    gaps.push(@gap_above(i))
+  }
+
+  gaps
+}
+
+fn Head.gap_above(self, index: Int) -> Int { @pitch_at(index + 1) - @pitch_at(index) }
+
+fn Head.pitch_at(self, index: Int) -> Int {
+  if index == @keys.size { @angle.parts } else { @keys[index].pitch }
+}
