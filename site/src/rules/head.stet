@@ -80,3 +80,11 @@ fn Head.gap_above(self, index: Int) -> Int { @pitch_at(index + 1) - @pitch_at(in
 fn Head.pitch_at(self, index: Int) -> Int {
   if index == @keys.size { @angle.parts } else { @keys[index].pitch }
 }
+
+// An angle and a seed count settle the gaps, however the head was grown.
+pub proof fn same_seeds_same_gaps(a: Head, b: Head) {
+  require a.angle == b.angle and a.seed_count == b.seed_count
+  claim a.gaps() == b.gaps()
+
+  same_members_sorted(a.keys.map(key => key.pitch), b.keys.map(key => key.pitch), (x, y) => x < y)
+}

@@ -1,0 +1,88 @@
+// Two-step scales, and the search for the seed counts that give one.
+import ./angle { Angle }
+import ./head { Head, SeedCount, same_seeds_same_gaps }
+
+// The page can only show or play a scale that's one of these, so these claims hold for all of them.
+pub type Scale { pub readonly head: Head, pub readonly small: Int, pub readonly large: Int }
+  claim 0 < @small < @large
+  claim @head.gaps().has(@small) and @head.gaps().has(@large)
+  claim every gap in @head.gaps() { gap == @small or gap == @large }
+
+spec fn has_two_sizes(gaps: [Int]) -> Bool {
+  any one in gaps {
+    any other in gaps {
+      one != other and every gap in gaps { gap == one or gap == other }
+    }
+  }
+}
+
+// Returns the small step and the large one, if those are all that there are.
+fn two_sizes(gaps: [Int]) -> (Int, Int)? {
+  claim (result is not none) == has_two_sizes(gaps)
+
+  small = try gaps.min()
+  large = try gaps.max()
+  if small == large or gaps.any(gap => small < gap < large) { return none }
+  (small, large)
+}
+
+pub fn Scale.of(take head: Head) -> Scale? {
+  claim (result is not none) == has_two_sizes(head.gaps())
+  claim if result is some(scale) { scale.head == head }
+
+  (small, large) = try two_sizes(head.gaps())
+  Scale { head, small, large }
+}
+
+pub fn Scale.size(self) -> Int { @head.keys.size }
+
+// Returns how many steps are large, and how many are small.
+pub fn Scale.step_counts(self) -> (Int, Int) {
+  claim result.0 > 0 and result.1 > 0 and result.0 + result.1 == @size()
+  claim result.0 * @large + result.1 * @small == @head.angle.parts
+
+  gaps = @head.gaps()
+  var larges = 0, smalls = 0
+  for i, gap in gaps {
+    invariant larges * @large + smalls * @small == gaps[..i].sum()
+    invariant larges >= 0 and smalls >= 0 and larges + smalls == i
+    invariant every j in 0..i {
+      if gaps[j] == @large { larges > 0 } else { smalls > 0 }
+    }
+
+    if gap == @large { larges += 1 } else { smalls += 1 }
+  }
+
+  (larges, smalls)
+}
+
+// A head of this angle, within the limit, has its count listed just when it has two step sizes.
+spec fn is_judged_rightly(head: Head, counts: [SeedCount], angle: Angle, limit: Int) -> Bool {
+  head.angle != angle
+    or head.seed_count > limit
+    or counts.has(head.seed_count) == has_two_sizes(head.gaps())
+}
+
+// Returns every count of up to `limit` seeds whose gaps have exactly two sizes, and no other.
+pub fn two_step_counts(angle: Angle, limit: SeedCount) -> List<SeedCount> {
+  claim every count in result { count <= limit }
+  claim every head: Head { is_judged_rightly(head, result, angle, limit) }
+
+  var counts = List<SeedCount>()
+  var growing = Head(angle, 1)
+  while growing.seed_count < limit {
+    invariant growing.angle == angle and growing.seed_count <= limit
+    invariant every count in counts { count <= growing.seed_count }
+    invariant every head: Head { is_judged_rightly(head, counts, angle, growing.seed_count) }
+
+    growing.add_seed()
+    if two_sizes(growing.gaps()) is not none { counts.push(growing.seed_count) }
+    prove every head: Head { is_judged_rightly(head, counts, angle, growing.seed_count) } by {
+      if head.angle == angle and head.seed_count == growing.seed_count {
+        same_seeds_same_gaps(head, growing)
+      }
+    }
+  }
+
+  counts
+}
