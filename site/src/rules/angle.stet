@@ -29,6 +29,9 @@ pub fn Angle.pitch(self, seed: Int) -> Int {
   (seed * @share).floor_mod(@parts)
 }
 
+// The same direction as a share of a turn, for drawing and for sound.
+pub fn Angle.turns_to(self, seed: Int) -> F64 { F64(@pitch(seed)) / F64(@parts) }
+
 // Rounds to the nearest tick.
 pub fn Angle.ticks(self) -> Int { (2 * @share * ticks_per_turn + @parts) / (2 * @parts) }
 

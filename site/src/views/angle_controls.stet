@@ -1,0 +1,83 @@
+// The controls that set the angle.
+import icons { Icon }
+import ../rules/angle { Angle, Mistake, ticks_per_turn }
+import ../state/tuning
+
+// A hundredth of a degree moves the outermost seeds by about their own width.
+pub const nudge_ticks = 10
+
+const slider_step = 100
+
+pub view AngleControls() {
+  <section class="panel" aria-label="Angle between seeds">
+    <header>
+      <h2>"Angle " <b id="degrees">{tuning.angle.degrees_text()}</b></h2>
+      <FractionField/>
+    </header>
+    <div class="slider-row">
+      <button
+        class="icon small ghost"
+        aria-label="Narrow the angle"
+        on.click={tuning.turn_by(-nudge_ticks)}
+      >
+        <Icon name={icons.minus}/>
+      </button>
+      <input
+        type="range"
+        aria-label="Angle"
+        aria-valuetext={tuning.angle.degrees_text()}
+        min="0"
+        max={ticks_per_turn - slider_step}
+        step={slider_step}
+        value={tuning.angle.ticks()}
+        on.input={tuning.set_angle(Angle.from_ticks(value))}
+      />
+      <button
+        class="icon small ghost"
+        aria-label="Widen the angle"
+        on.click={tuning.turn_by(nudge_ticks)}
+      >
+        <Icon name={icons.plus}/>
+      </button>
+    </div>
+  </section>
+}
+
+view FractionField() {
+  var draft = tuning.angle.fraction_text()
+  var mistake: Mistake? = none
+
+  fn show_angle() {
+    @draft = tuning.angle.fraction_text()
+    @mistake = none
+  }
+
+  fn apply() {
+    typed = Angle.parse(@draft) catch problem {
+      @mistake = problem
+      return
+    }
+
+    tuning.set_angle(typed)
+    show_angle()
+  }
+
+  task follow_angle {
+    restart on tuning.angle
+
+    show_angle()
+  }
+
+  <form on.submit={apply()}>
+    <input
+      aria-label="Fraction of a turn"
+      aria-invalid={@mistake is not none}
+      autocomplete="off"
+      value={edit @draft}
+      on.change={apply()}
+      on.keydown.escape={show_angle()}
+    />
+    <span>"of a turn"</span>
+  </form>
+  if @mistake is some(mistake) { <p class="danger" role="alert">{mistake.advice}</p> }
+}

@@ -1,0 +1,40 @@
+import test_tabs { css, open_tab, role }
+
+with test_tabs
+
+test "the slider and its buttons turn the angle" {
+  tab = open_tab("/")
+  tab.type("Angle", "210000")
+  expect tab.value("Fraction of a turn") == "7/12"
+  tab.click("Widen the angle")
+  expect tab.texts(css("#degrees")) == ["210.010°"]
+  tab.click("Narrow the angle")
+  expect tab.value("Fraction of a turn") == "7/12"
+}
+
+test "a typed fraction, or degrees, is shown in its lowest terms" {
+  tab = open_tab("/")
+  tab.type("Fraction of a turn", each("2/8", "90"))
+  tab.press(each("enter", "tab"))
+  expect tab.value("Fraction of a turn") == "1/4"
+  expect tab.texts(css("#degrees")) == ["90.000°"]
+}
+
+test "a mistyped fraction changes nothing, and its advice goes when the angle next moves" {
+  tab = open_tab("/")
+  tab.type("Fraction of a turn", "3/0")
+  tab.press("enter")
+  expect tab.texts(role(:alert)) == ["The bottom of the fraction has to be from 1 to 360,000."]
+  expect tab.texts(css("#degrees")) == ["137.508°"]
+  tab.type("Angle", "90000")
+  expect tab.texts(role(:alert)) == []
+  expect tab.value("Fraction of a turn") == "1/4"
+}
+
+test "Escape abandons what was typed" {
+  tab = open_tab("/")
+  tab.type("Fraction of a turn", "1/3")
+  tab.press("escape")
+  tab.press("tab")
+  expect tab.value("Fraction of a turn") == "377/987"
+}

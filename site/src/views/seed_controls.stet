@@ -1,0 +1,32 @@
+// The slider that sets how many seeds there are.
+import ../rules/head { max_seeds }
+import ../state/tuning
+
+table describe_steps(sizes: Int) -> Str {
+  1    => "one step size"
+  2    => "two step sizes"
+  else => "three step sizes"
+}
+
+pub view SeedControls() {
+  live keys = tuning.head.keys.size.with_noun("key", "keys")
+  live steps = describe_steps(Set.of(tuning.head.gaps()).size)
+  live has_merged = tuning.head.keys.size < tuning.seed_count
+
+  <section class="panel" aria-label="Number of seeds">
+    <header>
+      <h2>"Seeds " <b id="seed-count">{tuning.seed_count}</b></h2>
+      <p id="head-summary">
+        if @has_merged { "Merged into " } "{@keys}, with {@steps}"
+      </p>
+    </header>
+    <input
+      type="range"
+      aria-label="Seeds"
+      min="1"
+      max={max_seeds}
+      value={tuning.seed_count}
+      on.input={tuning.set_seed_count(value)}
+    />
+  </section>
+}

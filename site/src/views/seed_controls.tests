@@ -1,0 +1,18 @@
+import test_tabs { css, open_tab }
+
+with test_tabs
+
+test "the summary counts the keys and their step sizes" {
+  tab = open_tab("/")
+  tab.type("Angle", "210000")
+  for (seeds, summary) in [
+    ("1", "1 key, with one step size"),
+    ("6", "6 keys, with three step sizes"),
+    ("7", "7 keys, with two step sizes"),
+    ("12", "12 keys, with one step size"),
+    ("400", "Merged into 12 keys, with one step size"),
+  ] {
+    tab.type("Seeds", seeds)
+    expect tab.texts(css("#seed-count, #head-summary")) == [seeds, summary]
+  }
+}

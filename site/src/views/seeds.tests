@@ -1,0 +1,13 @@
+import test_tabs { css, open_tab }
+
+with test_tabs
+
+test "each seed is drawn in its direction, and those that share one are joined" {
+  tab = open_tab("/")
+  expect tab.count(css(".seed")) == 233 and tab.count(css(".spoke")) == 0
+  tab.type("Angle", "90000")
+  tab.type("Seeds", "9")
+  expect tab.count(css(".seed")) == 9 and tab.count(css(".spoke")) == 4
+  expect tab.count(css(`.seed[cx="90.6"][cy="0"]`)) == 1
+  expect tab.count(css(`.seed[cx="0"][cy="117"]`)) == 1
+}
