@@ -1,0 +1,41 @@
+// How high a seed sounds, and what a pianist would call it.
+import ./angle { Angle }
+
+// The first seed is middle C.
+const root_hertz = 261.6256
+
+const cents_per_octave = 1200
+
+pub const piano_names: List<Text> = [
+  "C", "C♯", "D", "E♭", "E", "F", "F♯", "G", "A♭", "A", "B♭", "B",
+]
+
+// A note names a seed and not a pitch, so one that's held follows its seed as the angle turns.
+// Octave 0 is the head's own.
+pub data Note { seed: Int, octave: Int = 0 }
+
+pub fn Note.hertz(self, angle: Angle) -> F64 {
+  root_hertz * (F64(@octave) + angle.turns_to(@seed)).exp2()
+}
+
+// Gives a pitch or a gap, which is in the angle's parts, in hundredths of a piano's semitone.
+pub fn cents(parts: Int, angle: Angle) -> F64 { F64(parts * cents_per_octave) / F64(angle.parts) }
+
+pub data PianoKey { name: Text, cents_off: Int }
+
+pub fn Note.nearest_piano_key(self, angle: Angle) -> PianoKey {
+  claim -50 < result.cents_off <= 50
+
+  whole_cents = (2 * angle.pitch(@seed) * cents_per_octave + angle.parts) / (2 * angle.parts)
+  semitones = (whole_cents + 49) / 100
+  PianoKey { name: piano_names[semitones % 12], cents_off: whole_cents - 100 * semitones }
+}
+
+// This is empty for a note that the piano has.
+pub fn PianoKey.offset_text(self) -> Text {
+  if @cents_off > 0 { "+{@cents_off}¢" } else if @cents_off < 0 { "−{-@cents_off}¢" } else { "" }
+}
+
+pub fn PianoKey.label(self) -> Text {
+  if @cents_off == 0 { @name } else { "{@name} {@offset_text()}" }
+}
