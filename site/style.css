@@ -6,13 +6,10 @@
 
 :root {
   --font-heading: "Iowan Old Style", "Palatino Linotype", Palatino, Georgia, serif;
-  --night: #12150f;
   --soil: #20140a;
   --gold: #ffc933;
   --cream: #fff6dc;
 }
-
-body { background: var(--night) }
 
 .page {
   max-width: 110rem;
@@ -49,6 +46,14 @@ main {
   gap: 0.4rem;
 }
 
+.stage > footer {
+  display: flex;
+  flex-wrap: wrap;
+  align-items: center;
+  gap: 0.5rem 1rem;
+  width: 100%;
+}
+
 .controls {
   display: grid;
   grid-template-columns: minmax(0, 1fr);
@@ -72,6 +77,7 @@ main {
 }
 
 .panel h2 {
+  margin: 0;
   font-size: 1.15rem;
   font-weight: 500;
 }
@@ -82,7 +88,7 @@ main {
   font-weight: inherit;
 }
 
-.panel p { font-size: 0.85rem }
+.panel p { margin: 0; font-size: 0.85rem }
 .panel p:not(.danger) { color: var(--muted-foreground) }
 .panel input[type="range"] { width: 100% }
 

@@ -1,8 +1,13 @@
 // A sunflower's seed head as a keyboard. rules/ has the arithmetic, state/ has what the player has
 // set and is playing, and views/ draws it.
+import ./sound/speaker { Speaker }
+import ./sound/synth { Synth }
 import ./views/angle_controls { AngleControls }
 import ./views/flower { Flower }
+import ./views/readout { Readout }
 import ./views/seed_controls { SeedControls }
+
+with Speaker = Synth {}
 
 view Page() {
   <div class="page dark">
@@ -13,7 +18,10 @@ view Page() {
       </hgroup>
     </header>
     <main>
-      <div class="stage"><Flower/></div>
+      <div class="stage">
+        <Flower/>
+        <footer><Readout/></footer>
+      </div>
       <div class="controls">
         <AngleControls/>
         <SeedControls/>

@@ -9,3 +9,16 @@ pub fn Point.polar(turns: F64, radius: F64) -> Point {
 }
 
 pub fn Point.distance_to(self, other: Point) -> F64 { (@x - other.x).hypot(@y - other.y) }
+
+// The point that's this share of the way to `other`.
+pub fn Point.toward(self, other: Point, share: F64) -> Point {
+  Point { x: @x + (other.x - @x) * share, y: @y + (other.y - @y) * share }
+}
+
+// The line stops at both of its ends.
+pub fn Point.distance_to_line(self, from: Point, to: Point) -> F64 {
+  if from == to { return @distance_to(from) }
+  (dx, dy) = (to.x - from.x, to.y - from.y)
+  share = ((@x - from.x) * dx + (@y - from.y) * dy) / (dx * dx + dy * dy)
+  @distance_to(from.toward(to, share.clamp(0.0, 1.0)))
+}

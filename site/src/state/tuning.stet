@@ -7,7 +7,7 @@ pub var angle = Angle(377, 987)
 pub var seed_count: SeedCount = 233
 
 pub live head = Head(@angle, @seed_count)
-pub live disc = Disc { angle: @angle, seed_count: @seed_count }
+pub live disc = Disc(@head)
 
 pub fn set_angle(to: Angle) { @angle = to }
 

@@ -11,3 +11,9 @@
   stroke: var(--soil);
   stroke-width: 1.5;
 }
+
+/* A key lights at once, and fades about as slowly as its sound does. */
+.seed, .spoke { transition: fill 1.1s ease-out, stroke 1.1s ease-out }
+.lit { transition: none }
+.seed.lit { fill: white; stroke: var(--cream) }
+.spoke.lit { stroke: var(--gold) }

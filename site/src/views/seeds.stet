@@ -1,25 +1,28 @@
 // The seed head in the middle of the flower.
 import ../rules/disc
 import ../rules/head { Key }
+import ../rules/point { Point }
+import ../state/playing
 import ../state/tuning
 
-live seed_radius = 0.76 * tuning.disc.spacing()
+live seed_radius = 0.76 * tuning.disc.spacing
 
 pub view Seeds() {
   live spokes = tuning.head.keys.filter(key => key.first_seed < key.last_seed)
 
   <circle class="disc" r={disc.radius}/>
   for spoke in @spokes key spoke.first_seed { <Spoke spoke={spoke}/> }
-  for seed in 0..tuning.seed_count { <Seed seed={seed}/> }
+  for seed, place in tuning.disc.places key seed { <Seed seed={seed} place={place}/> }
 }
 
 // Seeds that share a pitch are drawn as dots on one long key.
 view Spoke(spoke: Key) {
-  live inner = tuning.disc.place(spoke.first_seed)
-  live outer = tuning.disc.place(spoke.last_seed)
+  live inner = tuning.disc.places[spoke.first_seed]
+  live outer = tuning.disc.places[spoke.last_seed]
 
   <line
     class="spoke"
+    class.lit={playing.is_lit(spoke.first_seed)}
     x1={@inner.x}
     y1={@inner.y}
     x2={@outer.x}
@@ -28,13 +31,12 @@ view Spoke(spoke: Key) {
   />
 }
 
-view Seed(seed: Int) {
-  live place = tuning.disc.place(seed)
-
+view Seed(seed: Int, place: Point) {
   <circle
     class="seed"
-    cx={@place.x.round_to(1)}
-    cy={@place.y.round_to(1)}
+    class.lit={playing.is_lit(seed)}
+    cx={place.x.round_to(1)}
+    cy={place.y.round_to(1)}
     r={@seed_radius}
     style.--ripeness={F64(seed) / F64(tuning.seed_count)}
   />

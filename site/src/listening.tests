@@ -1,0 +1,32 @@
+// Helpers for page tests, which listen to the Speaker port.
+import test_tabs { BrowserTab, css, open_tab }
+import ./sound/speaker { Speaker, Voice }
+
+pub data Silent {}
+
+pub Silent is Speaker {
+  fn start(self, _id: Int, _hertz: F64, _voice: Voice) {}
+  fn retune(self, _id: Int, _hertz: F64) {}
+  fn release(self, _id: Int) {}
+}
+
+// The frequency of every tone so far.
+pub fn heard() -> List<F64> { Speaker.start.calls.map(call => call.args.hertz.round_to(1)) }
+
+// The same, for the tones that haven't been released.
+pub fn still_held() -> List<F64> {
+  released = Speaker.release.calls.map(call => call.args.id)
+  Speaker.start.calls
+    .filter(call => not released.has(call.args.id))
+    .map(call => call.args.hertz.round_to(1))
+}
+
+pub fn open_head(fraction: Str, seeds: Int) -> BrowserTab {
+  tab = open_tab("/")
+  tab.type("Fraction of a turn", fraction)
+  tab.press("enter")
+  tab.type("Seeds", "{seeds}")
+  tab
+}
+
+pub fn flower() -> Text { css(".flower") }

@@ -1,0 +1,61 @@
+// The real Speaker, which keeps track of the tones that are sounding.
+import browser
+import ./room
+import ./speaker { Speaker, Voice }
+import ./tone { Tone }
+
+// A long strum would otherwise pile up more tones than a phone can play.
+const most_ringing = 20
+
+data Output { context: AudioContext, room: GainNode }
+
+// A browser allows sound only after a click or a key press, so this is made for the first tone.
+var output: Output? = none
+
+var held = Map<Int, Tone>()
+var ringing: List<Tone> = []
+
+pub data Synth {}
+
+pub Synth is Speaker {
+  fn start(self, id: Int, hertz: F64, voice: Voice) { start_tone(id, hertz, voice) }
+  fn retune(self, id: Int, hertz: F64) { retune_tone(id, hertz) }
+  fn release(self, id: Int) { release_tone(id) }
+}
+
+fn start_tone(id: Int, hertz: F64, voice: Voice) {
+  if @output is none and window.supports("AudioContext") {
+    context = AudioContext()
+    @output = Output { context, room: room.build(context) }
+  }
+
+  ready = @output else return
+  wake(ready.context)
+  @held[id] = Tone.start(ready.room, hertz, voice)
+}
+
+fn retune_tone(id: Int, hertz: F64) {
+  if @held.get(id) is some(tone) { tone.glide_to(hertz) }
+}
+
+fn release_tone(id: Int) {
+  ready = @output else return
+  tone = @held.swap_remove(id) else return
+  tone.release()
+  @ringing.push(tone)
+
+  // On a touch screen, sound is only allowed once the first finger lifts. Keep just the last of the
+  // tones that were waiting for that, or they'd all sound at once.
+  limit = if ready.context.state == :running { most_ringing } else { 1 }
+  while @ringing.size > limit { @ringing.remove(0).cut() }
+  wake(ready.context)
+}
+
+action wake(context: AudioContext) {
+  overlap if running
+
+  if context.state == :running { return }
+
+  // If the browser refuses, the next tone asks again.
+  await context.resume() catch _ {}
+}

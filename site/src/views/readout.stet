@@ -1,0 +1,18 @@
+// Says what was just played, or how to begin.
+import ../rules/note { cents }
+import ../state/playing
+import ../state/tuning
+
+pub view Readout() {
+  <p id="readout">
+    if playing.latest is some(played) {
+      above_root = cents(tuning.angle.pitch(played.seed), tuning.angle).to_fixed(1)
+      hertz = played.hertz(tuning.angle).to_fixed(1)
+      <strong>{played.nearest_piano_key(tuning.angle).label()}</strong>
+      <span>"Seed {played.seed + 1} · {above_root}¢ above C · {hertz} Hz"</span>
+    } else {
+      <strong>"Drag across the seeds"</strong>
+      <span>"Turn your sound on, and follow a spiral."</span>
+    }
+  </p>
+}
