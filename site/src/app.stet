@@ -2,12 +2,21 @@
 // set and is playing, and views/ draws it.
 import ./sound/speaker { Speaker }
 import ./sound/synth { Synth }
+import ./state/touch
 import ./views/angle_controls { AngleControls }
 import ./views/flower { Flower }
 import ./views/readout { Readout }
 import ./views/seed_controls { SeedControls }
 
 with Speaker = Synth {}
+
+// A key or a button that's let go in another window is never reported, and would sound forever.
+task let_go_on_leaving {
+  loop {
+    await Window.wait_for(["blur", "visibilitychange"])
+    touch.lift_all()
+  }
+}
 
 view Page() {
   <div class="page dark">

@@ -30,3 +30,8 @@ pub fn open_head(fraction: Str, seeds: Int) -> BrowserTab {
 }
 
 pub fn flower() -> Text { css(".flower") }
+
+pub fn press_flower(tab: BrowserTab, x: F64, y: F64) {
+  tab.point_at(flower(), x, y)
+  tab.pointer_down()
+}

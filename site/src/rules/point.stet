@@ -22,3 +22,9 @@ pub fn Point.distance_to_line(self, from: Point, to: Point) -> F64 {
   share = ((@x - from.x) * dx + (@y - from.y) * dy) / (dx * dx + dy * dy)
   @distance_to(from.toward(to, share.clamp(0.0, 1.0)))
 }
+
+// Evenly spaced points that end at `other`, and are at most `step` apart.
+pub fn Point.path_to(self, other: Point, step: F64) -> List<Point> {
+  count = (@distance_to(other) / step).ceil().to_int_clamped()
+  List.filled_by(count, i => @toward(other, F64(i + 1) / F64(count)))
+}
