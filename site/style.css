@@ -9,7 +9,12 @@
   --soil: #20140a;
   --gold: #ffc933;
   --cream: #fff6dc;
+  --large-step: #f0b84a;
+  --small-step: #6cc5b0;
 }
+
+.step-large { --step-color: var(--large-step) }
+.step-small { --step-color: var(--small-step) }
 
 .page {
   max-width: 110rem;
@@ -91,6 +96,21 @@ main {
 .panel p { margin: 0; font-size: 0.85rem }
 .panel p:not(.danger) { color: var(--muted-foreground) }
 .panel input[type="range"] { width: 100% }
+
+.choice {
+  flex: none;
+  min-width: 2.1rem;
+  min-height: 1.85rem;
+  padding: 0 0.55rem;
+  border-radius: 1rem;
+  font-size: 0.85rem;
+}
+
+.choice[aria-pressed="true"] {
+  border-color: var(--gold);
+  background: var(--gold);
+  color: var(--soil);
+}
 
 @media (max-width: 56rem) {
   .page { padding-inline: 0.75rem }

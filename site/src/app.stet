@@ -6,6 +6,7 @@ import ./state/touch
 import ./views/angle_controls { AngleControls }
 import ./views/flower { Flower }
 import ./views/readout { Readout }
+import ./views/scale_picker { ScalePicker }
 import ./views/seed_controls { SeedControls }
 
 with Speaker = Synth {}
@@ -34,6 +35,7 @@ view Page() {
       <div class="controls">
         <AngleControls/>
         <SeedControls/>
+        <ScalePicker/>
       </div>
     </main>
   </div>

@@ -36,6 +36,12 @@ pub fn Scale.of(take head: Head) -> Scale? {
 
 pub fn Scale.size(self) -> Int { @head.keys.size }
 
+pub type Step = small | large
+
+pub fn Scale.step_of(self, gap: Int) -> Step {
+  if gap == @large { :large } else { :small }
+}
+
 // Returns how many steps are large, and how many are small.
 pub fn Scale.step_counts(self) -> (Int, Int) {
   claim result.0 > 0 and result.1 > 0 and result.0 + result.1 == @size()

@@ -28,5 +28,11 @@ pub view SeedControls() {
       value={tuning.seed_count}
       on.input={tuning.set_seed_count(value)}
     />
+    <div class="marks">
+      for count in tuning.two_step_counts {
+        percent = 100.0 * F64(count - 1) / F64(max_seeds - 1)
+        <span class="mark" style.left="{percent.round_to(2)}%"></span>
+      }
+    </div>
   </section>
 }

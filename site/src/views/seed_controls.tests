@@ -16,3 +16,11 @@ test "the summary counts the keys and their step sizes" {
     expect tab.texts(css("#seed-count, #head-summary")) == [seeds, summary]
   }
 }
+
+test "the slider has a mark at each two-step count" {
+  tab = open_tab("/")
+  expect tab.count(css(".mark")) == 12
+
+  // The last is at 377 seeds, which is 376 of the slider's 399 steps.
+  expect tab.count(css(`.mark:last-child[style*="94.24%"]`)) == 1
+}

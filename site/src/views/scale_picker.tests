@@ -1,0 +1,42 @@
+import test_tabs { BrowserTab, css }
+import ../listening { open_head }
+
+with test_tabs
+
+fn chosen(tab: BrowserTab) -> List<Text> { tab.texts(css(".counts [aria-pressed=true]")) }
+
+test "the piano's angle offers its two-step counts, and describes the one that's picked" {
+  tab = open_head("7/12", 50)
+  expect tab.texts(css(".counts button")) == ["2", "3", "5", "7", "8", "9", "10", "11"]
+  tab.click("Scale of 5 notes")
+  expect chosen(tab) == ["5"]
+  expect tab.texts(css("#steps span"))
+    == ["2 large of 300.0¢", "3 small of 200.0¢", "(2×3 + 3×2) / 12 = 1 octave"]
+  expect tab.name_of(css(".ruler")) == "The steps up from C: small, small, large, small, large"
+  expect tab.count(css(`.ruler .step-large[style*="flex-grow: 3"]`)) == 2
+  expect tab.count(css(`.ruler .step-small[style*="flex-grow: 2"]`)) == 3
+}
+
+test "the nearest scale stands in while the picked one is out of reach" {
+  tab = open_head("7/12", 50)
+  tab.click("Scale of 7 notes")
+  tab.type("Angle", "137500")
+  expect chosen(tab) == ["8"]
+  tab.type("Angle", "210000")
+  expect chosen(tab) == ["7"]
+  tab.type("Seeds", "6")
+  expect chosen(tab) == ["5"]
+}
+
+test "picking a scale grows the seeds that it needs" {
+  tab = open_head("7/12", 1)
+  expect tab.is_visible("One seed isn't a scale yet. Pick a count to grow more.")
+  tab.click("Scale of 7 notes")
+  expect tab.value("Seeds") == "7" and chosen(tab) == ["7"]
+}
+
+test "an angle with only equal gaps offers nothing, and says why" {
+  tab = open_head(each("0/1", "1/2"), 50)
+  expect tab.count(css(".counts button, .ruler, .mark")) == 0
+  expect tab.has_text(css(".chosen"), "every gap is the same size")
+}
