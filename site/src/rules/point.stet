@@ -28,3 +28,10 @@ pub fn Point.path_to(self, other: Point, step: F64) -> List<Point> {
   count = (@distance_to(other) / step).ceil().to_int_clamped()
   List.filled_by(count, i => @toward(other, F64(i + 1) / F64(count)))
 }
+
+pub fn Point.radius(self) -> F64 { @x.hypot(@y) }
+
+pub fn Point.direction(self) -> F64 { @x.atan2(-@y) / tau }
+
+// The short way round from one direction to another. It's negative if that's counterclockwise.
+pub fn turns_between(from: F64, to: F64) -> F64 { (to - from + 0.5).floor_mod(1.0) - 0.5 }

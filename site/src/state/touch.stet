@@ -1,4 +1,5 @@
 // What each finger, or the mouse, is doing on the flower.
+import ../rules/corolla
 import ../rules/note { Note }
 import ../rules/point { Point }
 import ./playing
@@ -43,4 +44,7 @@ fn reach(pointer: Int, strum: Strum, at: Point) -> Strum {
   Strum { at, seed }
 }
 
-fn seed_at(point: Point) -> Int? { tuning.disc.key_at(point)?.first_seed }
+fn seed_at(point: Point) -> Int? {
+  if tuning.disc.key_at(point) is some(key) { return key.first_seed }
+  corolla.petal_at(try tuning.scale, point)?.first_seed
+}

@@ -22,6 +22,9 @@ pub live scale_size: SeedCount? = @two_step_counts
 // The scale is made of the head's innermost seeds.
 pub live scale: Scale? = if @scale_size is some(size) { Scale.of(Head(@angle, size)) } else { none }
 
+// The pitches repeat once every part of the turn has a seed.
+pub fn is_in_scale(seed: Int) -> Bool { seed % @angle.parts < (@scale?.size() else 0) }
+
 pub fn set_angle(to: Angle) { @angle = to }
 
 pub fn turn_by(ticks: Int) { set_angle(Angle.from_ticks(@angle.ticks() + ticks)) }

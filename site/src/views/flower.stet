@@ -2,6 +2,7 @@
 import ../rules/point { Point }
 import ../state/touch
 import ../state/tuning
+import ./petals { Bracts, Petals, StepRing }
 import ./seeds { Seeds }
 
 const size = 1000.0
@@ -22,6 +23,9 @@ pub view Flower() {
     on.pointercancel={touch.lift(event.id)}
     on.contextmenu.prevent={}
   >
+    <Bracts/>
+    if tuning.scale is some(scale) { <Petals scale={scale}/> }
     <Seeds/>
+    if tuning.scale is some(scale) { <StepRing scale={scale}/> }
   </svg>
 }

@@ -7,10 +7,12 @@
 
 /* Seeds ripen from green at the center to russet at the rim. */
 .seed {
-  fill: oklch(calc(0.68 - 0.16 * var(--ripeness)) 0.13 calc(112 - 66 * var(--ripeness)));
+  fill: oklch(calc(0.6 - 0.1 * var(--ripeness)) 0.11 calc(112 - 66 * var(--ripeness)));
   stroke: var(--soil);
   stroke-width: 1.5;
 }
+
+.in-scale { fill: var(--gold) }
 
 /* A key lights at once, and fades about as slowly as its sound does. */
 .seed, .spoke { transition: fill 1.1s ease-out, stroke 1.1s ease-out }

@@ -34,6 +34,7 @@ view Spoke(spoke: Key) {
 view Seed(seed: Int, place: Point) {
   <circle
     class="seed"
+    class.in-scale={tuning.is_in_scale(seed)}
     class.lit={playing.is_lit(seed)}
     cx={place.x.round_to(1)}
     cy={place.y.round_to(1)}
