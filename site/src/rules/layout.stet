@@ -1,0 +1,73 @@
+// How a scale lies on the typing keys. A degree counts the scale's notes up from middle C, and
+// carries on into the octaves above and below.
+import ./note { Note }
+import ./scale { Scale }
+
+pub const columns = 10
+
+// The rows rise in pitch from the bottom of the keyboard to the top.
+pub const rows: List<Text> = ["ZXCVBNM,./", "ASDFGHJKL;", "QWERTYUIOP", "1234567890"]
+
+const home_row = 1
+
+// A tiny scale would climb out of hearing along a row, so keys above this octave are left blank.
+const highest_octave = 3
+
+pub data Place { row: Int, column: Int } where 0 <= row < 4 and 0 <= column < columns
+
+pub fn Place.legend(self) -> Text { rows[@row][@column..@column + 1] }
+
+// The browser's name for a key's position, which is the same whatever is printed on it.
+fn Place.code(self) -> Text {
+  match @legend() {
+    "," => "Comma"
+    "." => "Period"
+    "/" => "Slash"
+    ";" => "Semicolon"
+    digit if digit[0].is_digit() => "Digit{digit}"
+    letter => "Key{letter}"
+  }
+}
+
+pub fn place_of(code: Str) -> Place? {
+  for row in 0..rows.size {
+    for column in 0..columns {
+      place = Place { row, column }
+      if place.code() == code { return place }
+    }
+  }
+
+  none
+}
+
+// `shift` is how many rows the player has moved the keys up the scale.
+pub data Layout { scale: Scale, shift: Int }
+
+// If the scale fits in a row, the rows are an octave apart. Otherwise each goes on from the last.
+fn Layout.degrees_per_row(self) -> Int { min(@scale.size(), columns) }
+
+pub fn Layout.note_at(self, place: Place) -> Note? {
+  // A typing key never plays anything but a note of the scale.
+  claim if result is some(note) {
+    any key in @scale.head.keys { key.first_seed == note.seed }
+  }
+
+  degree = (place.row - home_row + @shift) * @degrees_per_row() + place.column
+  octave = degree.floor_div(@scale.size())
+  if octave > highest_octave { return none }
+  Note { seed: @scale.head.keys[degree.floor_mod(@scale.size())].first_seed, octave }
+}
+
+// The home row may start anywhere from an octave below middle C to two above it.
+pub fn Layout.can_shift_by(self, row_count: Int) -> Bool {
+  -@scale.size() <= (@shift + row_count) * @degrees_per_row() <= 2 * @scale.size()
+}
+
+// However large a scale is, some allowed shift puts each of its notes on the home row.
+pub proof fn every_note_can_be_typed(scale: Scale, degree: Int, layout: Layout, place: Place) {
+  require 0 <= degree < scale.size()
+  require identical(layout.scale, scale) and layout.shift == degree / columns
+  require place.row == home_row and place.column == degree % columns
+  claim layout.can_shift_by(0)
+  claim layout.note_at(place) == Note { seed: scale.head.keys[degree].first_seed }
+}
