@@ -17,9 +17,8 @@
 .step-small { --step-color: var(--small-step) }
 
 .page {
-  max-width: 110rem;
-  margin: auto;
-  padding: 0.9rem 1.75rem;
+  min-height: 100svh;
+  padding: 0.8rem max(1.75rem, 50% - 54rem);
   font-variant-numeric: tabular-nums;
 }
 

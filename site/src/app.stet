@@ -2,9 +2,12 @@
 // set and is playing, and views/ draws it.
 import ./sound/speaker { Speaker }
 import ./sound/synth { Synth }
+import ./state/playing
 import ./state/touch
+import ./state/typing
 import ./views/angle_controls { AngleControls }
 import ./views/flower { Flower }
+import ./views/keyboard { Keyboard }
 import ./views/readout { Readout }
 import ./views/scale_picker { ScalePicker }
 import ./views/seed_controls { SeedControls }
@@ -16,11 +19,19 @@ task let_go_on_leaving {
   loop {
     await Window.wait_for(["blur", "visibilitychange"])
     touch.lift_all()
+    playing.let_go_of_all()
   }
 }
 
+// A release is heard here, because what was pressed may no longer be drawn by then.
 view Page() {
-  <div class="page dark">
+  <div
+    class="page dark"
+    on.keydown={typing.press(event)}
+    on.keyup={typing.release(event)}
+    on.pointerup={touch.lift(event.id)}
+    on.pointercancel={touch.lift(event.id)}
+  >
     <header class="masthead">
       <hgroup>
         <h1>"Sunflower Scale Keyboard"</h1>
@@ -36,6 +47,7 @@ view Page() {
         <AngleControls/>
         <SeedControls/>
         <ScalePicker/>
+        <Keyboard/>
       </div>
     </main>
   </div>

@@ -31,11 +31,8 @@ pub fn Note.nearest_piano_key(self, angle: Angle) -> PianoKey {
   PianoKey { name: piano_names[semitones % 12], cents_off: whole_cents - 100 * semitones }
 }
 
-// This is empty for a note that the piano has.
-pub fn PianoKey.offset_text(self) -> Text {
-  if @cents_off > 0 { "+{@cents_off}¢" } else if @cents_off < 0 { "−{-@cents_off}¢" } else { "" }
-}
-
 pub fn PianoKey.label(self) -> Text {
-  if @cents_off == 0 { @name } else { "{@name} {@offset_text()}" }
+  if @cents_off == 0 { return @name }
+  sign = if @cents_off > 0 { "+" } else { "−" }
+  "{@name} {sign}{@cents_off.abs()}¢"
 }

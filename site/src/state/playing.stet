@@ -4,7 +4,7 @@ import ../sound/speaker { Speaker, Voice }
 import ./tuning
 
 // Each holder has one note at a time, and only it can let go of that.
-pub type Holder = pointer(Int)
+pub type Holder = pointer(Int) | typing(Text) | tap
 
 data Held { id: Int, note: Note }
 
@@ -27,6 +27,8 @@ live pitches = @notes.map(note => tuning.angle.pitch(note.seed))
 // Seeds that share a pitch are one key, so they light up together.
 pub fn is_lit(seed: Int) -> Bool { @pitches.has(tuning.angle.pitch(seed)) }
 
+pub fn is_held(note: Note) -> Bool { @notes.has(note) }
+
 pub fn hold(holder: Holder, note: Note) {
   let_go(holder)
   Speaker.start(@next_id, note.hertz(tuning.angle), @voice)
@@ -37,6 +39,19 @@ pub fn hold(holder: Holder, note: Note) {
 
 pub fn let_go(holder: Holder) {
   if @held.swap_remove(holder) is some(one) { Speaker.release(one.id) }
+}
+
+pub fn let_go_of_all() {
+  for holder in @held.keys() { let_go(holder) }
+}
+
+// Plays a note for someone who has no way to hold it.
+pub action tap(note: Note) {
+  restart if running
+
+  hold(:tap, note)
+  await sleep(300ms)
+  let_go(:tap)
 }
 
 task follow_angle {

@@ -23,6 +23,7 @@ pub view AngleControls() {
         <Icon name={icons.minus}/>
       </button>
       <input
+        id="angle"
         type="range"
         aria-label="Angle"
         aria-valuetext={tuning.angle.degrees_text()}
@@ -62,13 +63,19 @@ view FractionField() {
     show_angle()
   }
 
+  // The typing keys can't play while this field has the focus.
+  fn submit() {
+    apply()
+    if @mistake is none { Window.focus("angle") }
+  }
+
   task follow_angle {
     restart on tuning.angle
 
     show_angle()
   }
 
-  <form on.submit={apply()}>
+  <form on.submit={submit()}>
     <input
       aria-label="Fraction of a turn"
       aria-invalid={@mistake is not none}

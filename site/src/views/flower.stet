@@ -19,8 +19,6 @@ pub view Flower() {
     aria-label="A sunflower with {tuning.seed_count.with_noun("seed", "seeds")}"
     on.pointerdown={if event.button == 0 { touch.press(event.id, point_of(event)) }}
     on.pointermove={touch.move(event.id, point_of(event))}
-    on.pointerup={touch.lift(event.id)}
-    on.pointercancel={touch.lift(event.id)}
     on.contextmenu.prevent={}
   >
     <Bracts/>

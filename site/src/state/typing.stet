@@ -1,0 +1,35 @@
+// Plays the chosen scale from the typing keys.
+import ../rules/layout as layouts { Layout, Place }
+import ../rules/note { Note }
+import ./playing
+import ./tuning
+
+var shift = 0
+
+live layout: Layout? = tuning.scale.map(scale => Layout { scale, shift: @shift })
+
+// A shift that suits a scale of 200 notes would put one of 5 far out of hearing.
+task return_to_middle_c {
+  restart on tuning.scale_size
+
+  @shift = 0
+}
+
+pub fn note_at(place: Place) -> Note? { @layout?.note_at(place) }
+
+pub fn can_shift_by(rows: Int) -> Bool { @layout?.can_shift_by(rows) else false }
+
+pub fn shift_by(rows: Int) {
+  if can_shift_by(rows) { @shift += rows }
+}
+
+pub fn press(event: KeyEvent) {
+  // A Mac doesn't report keys that come up while Command is down.
+  if event.meta { playing.let_go_of_all() }
+  if event.in_text_field or event.ctrl or event.alt or event.meta { return }
+  place = layouts.place_of(event.code) else return
+  event.prevent_default()
+  if not event.repeat and note_at(place) is some(note) { playing.hold(:typing(event.code), note) }
+}
+
+pub fn release(event: KeyEvent) { playing.let_go(:typing(event.code)) }

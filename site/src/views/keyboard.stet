@@ -1,0 +1,62 @@
+// The typing keys on screen, each marked with the note that it plays.
+import icons { Icon }
+import ../rules/layout { Place }
+import ../state/playing
+import ../state/tuning
+import ../state/typing
+
+pub view Keyboard() {
+  <section class="panel" aria-label="Typing keys">
+    <header>
+      <h2>"Type to play it"</h2>
+      <div class="row">
+        <button
+          class="small ghost"
+          disabled={not typing.can_shift_by(-1)}
+          on.click={typing.shift_by(-1)}
+        >
+          <Icon name={icons.arrow_down}/>"Lower"
+        </button>
+        <button
+          class="small ghost"
+          disabled={not typing.can_shift_by(1)}
+          on.click={typing.shift_by(1)}
+        >
+          <Icon name={icons.arrow_up}/>"Higher"
+        </button>
+      </div>
+    </header>
+    <div class="board">
+      for row in reverse 0..layout.rows.size {
+        <div class="caps" style.--row={row}>
+          for column in 0..layout.columns { <Cap place={Place { row, column }}/> }
+        </div>
+      }
+    </div>
+  </section>
+}
+
+// Tab skips these, since each has a real key. A click that has no count comes from a screen reader.
+view Cap(place: Place) {
+  live note = typing.note_at(place)
+
+  if @note is some(note) {
+    piano_key = note.nearest_piano_key(tuning.angle)
+    <button
+      class="cap plain"
+      class.root={note.seed == 0}
+      class.down={playing.is_held(note)}
+      tabindex="-1"
+      aria-label="Key {place.legend()}: {piano_key.label()}"
+      on.pointerdown={if event.button == 0 { playing.hold(:pointer(event.id), note) }}
+      on.pointermove={}
+      on.click={if event.click_count == 0 { playing.tap(note) }}
+      on.contextmenu.prevent={}
+    >
+      <span class="legend">{place.legend()}</span>
+      <span class="note">{piano_key.label()}</span>
+    </button>
+  } else {
+    <div class="cap blank"><span class="legend">{place.legend()}</span></div>
+  }
+}

@@ -1,0 +1,92 @@
+import test_tabs { BrowserTab, css, wait }
+import ../listening { Silent, heard, open_head, still_held }
+import ../sound/speaker { Speaker }
+
+with test_tabs, Speaker = Silent {}
+
+// The notes are C, D, E, G and A.
+fn open_pentatonic() -> BrowserTab {
+  tab = open_head("7/12", 24)
+  tab.click("Scale of 5 notes")
+  tab
+}
+
+test "the home row plays the scale upward, and the other rows are octaves of it" {
+  tab = open_pentatonic()
+  for key in ["a", "s", "d", "f", "g", "h", "b", "t", "5"] { tab.press(key) }
+  expect heard() == [261.6, 293.7, 329.6, 392.0, 440.0, 523.3, 220.0, 880.0, 1760.0]
+  expect still_held() == []
+}
+
+test "each key is marked with how far it is from a piano's" {
+  tab = open_head("377/987", 5)
+  expect tab.texts(css(".caps:nth-child(3) .cap"))[..6]
+    == ["A C", "S D −25¢", "D F −42¢", "F F♯ +33¢", "G A +17¢", "H C"]
+}
+
+test "a held key sounds once, and stops even if the scale has gone meanwhile" {
+  tab = open_pentatonic()
+  tab.key_down("g")
+  tab.key_repeat("g")
+  tab.key_down("a")
+  expect still_held() == [440.0, 261.6]
+  expect tab.texts(css(".down .legend")) == ["A", "G", "N", "/"]
+  tab.type("Angle", "180000")
+  tab.key_up("g")
+  expect still_held() == [261.6]
+}
+
+test "a held note follows its seed as the angle turns" {
+  tab = open_pentatonic()
+  tab.key_down("f")
+  tab.type("Angle", "270000")
+  expect Speaker.retune.calls.map(call => call.args.hertz.round()) == [440.0]
+}
+
+test "leaving the tab, or pressing Command, lets go of the keys" {
+  tab = open_pentatonic()
+  tab.key_down("g")
+  if each(true, false) { tab.hide() } else { tab.key_down("meta") }
+  expect heard() == [440.0] and still_held() == []
+}
+
+test "typing a fraction or a browser's shortcut is silent, and Enter goes back to playing" {
+  tab = open_pentatonic()
+  tab.press("ctrl+a")
+  tab.type("Fraction of a turn", "18/31")
+  expect heard() == []
+  tab.press("enter")
+  tab.press("a")
+  expect heard() == [261.6]
+}
+
+test "Lower and Higher move the keys as far as they may, and a new scale starts at middle C" {
+  tab = open_pentatonic()
+  tab.click("Lower")
+  tab.press("g")
+  expect tab.is_disabled("Lower")
+  for _ in 0..3 { tab.click("Higher") }
+  tab.press("g")
+  expect tab.is_disabled("Higher")
+  tab.click("Scale of 7 notes")
+  tab.press("a")
+  expect heard() == [220.0, 1760.0, 261.6]
+}
+
+test "a key on the screen sounds once, whether it's clicked or activated without a pointer" {
+  tab = open_pentatonic()
+  if each(true, false) { tab.click("Key G: A") } else { tab.press_in("Key G: A", "enter") }
+  wait(1s)
+  expect heard() == [440.0] and still_held() == []
+}
+
+test "a key on the screen stops, even if it went blank under the pointer" {
+  tab = open_pentatonic()
+  tab.hover("Key G: A")
+  tab.pointer_down()
+  tab.press_in("Seeds", "home")
+  expect still_held() == [440.0] and tab.count(css(".cap.blank")) == 40
+  tab.pointer_up()
+  tab.press("a")
+  expect heard() == [440.0] and still_held() == []
+}
