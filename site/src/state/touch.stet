@@ -1,5 +1,6 @@
 // What each finger, or the mouse, is doing on the flower.
 import ../rules/corolla
+import ../rules/dial { Twist }
 import ../rules/note { Note }
 import ../rules/point { Point }
 import ./playing
@@ -12,25 +13,46 @@ const stroke_step = 5.0
 // `seed` stands for the key that the finger is on.
 data Strum { at: Point, seed: Int? }
 
-var strums = Map<Int, Strum>()
+// Where a gesture begins decides which kind it is.
+type Gesture = strum(Strum) | twist(Twist)
+
+var gestures = Map<Int, Gesture>()
 
 pub fn press(pointer: Int, at: Point) {
-  @strums[pointer] = reach(pointer, Strum { at, seed: none }, at)
+  if dial.is_on_dial(at) {
+    @gestures[pointer] = :twist(Twist { direction: at.direction() })
+  } else {
+    @gestures[pointer] = :strum(reach(pointer, Strum { at, seed: none }, at))
+  }
 }
 
 pub fn move(pointer: Int, to: Point) {
-  var strum = @strums.get(pointer) else return
-  for point in strum.at.path_to(to, stroke_step) { strum = reach(pointer, strum, point) }
-  @strums[pointer] = strum
+  gesture = @gestures.get(pointer) else return
+  @gestures[pointer] = match gesture {
+    :strum(strum) => :strum(stroke(pointer, strum, to))
+    :twist(twist) => :twist(turn(twist, to))
+  }
 }
 
 pub fn lift(pointer: Int) {
-  @strums.swap_remove(pointer)
+  @gestures.swap_remove(pointer)
   playing.let_go(:pointer(pointer))
 }
 
 pub fn lift_all() {
-  for pointer in @strums.keys() { lift(pointer) }
+  for pointer in @gestures.keys() { lift(pointer) }
+}
+
+fn turn(take twist: Twist, to: Point) -> Twist {
+  ticks = twist.follow(to, tuning.seed_count)
+  tuning.turn_by(ticks)
+  twist
+}
+
+fn stroke(pointer: Int, from: Strum, to: Point) -> Strum {
+  var strum = from
+  for point in from.at.path_to(to, stroke_step) { strum = reach(pointer, strum, point) }
+  strum
 }
 
 // A key sounds once as the finger comes onto it, however many seeds it has.

@@ -27,7 +27,10 @@ pub fn is_in_scale(seed: Int) -> Bool { seed % @angle.parts < (@scale?.size() el
 
 pub fn set_angle(to: Angle) { @angle = to }
 
-pub fn turn_by(ticks: Int) { set_angle(Angle.from_ticks(@angle.ticks() + ticks)) }
+pub fn turn_by(ticks: Int) {
+  // A typed fraction may lie between two ticks, and only a real turn should round it.
+  if ticks != 0 { set_angle(Angle.from_ticks(@angle.ticks() + ticks)) }
+}
 
 pub fn set_seed_count(to: SeedCount) { @seed_count = to }
 

@@ -3,6 +3,7 @@ import ../rules/point { Point }
 import ../state/touch
 import ../state/tuning
 import ./petals { Bracts, Petals, StepRing }
+import ./ring { Ring }
 import ./seeds { Seeds }
 
 const size = 1000.0
@@ -21,6 +22,7 @@ pub view Flower() {
     on.pointermove={touch.move(event.id, point_of(event))}
     on.contextmenu.prevent={}
   >
+    <Ring/>
     <Bracts/>
     if tuning.scale is some(scale) { <Petals scale={scale}/> }
     <Seeds/>

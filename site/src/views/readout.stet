@@ -11,8 +11,8 @@ pub view Readout() {
       <strong>{played.nearest_piano_key(tuning.angle).label()}</strong>
       <span>"Seed {played.seed + 1} · {above_root}¢ above C · {hertz} Hz"</span>
     } else {
-      <strong>"Drag across the seeds"</strong>
-      <span>"Turn your sound on, and follow a spiral."</span>
+      <strong>"Drag over the seeds to play"</strong>
+      <span>"Then drag the outer ring to turn their angle."</span>
     }
   </p>
 }

@@ -1,0 +1,32 @@
+import test_tabs { css }
+import ../listening { Silent, flower, heard, open_head, press_flower }
+import ../sound/speaker { Speaker }
+
+with test_tabs, Speaker = Silent {}
+
+test "dragging the ring a quarter turn takes the last seed, and the knob, just as far" {
+  tab = open_head("1/4", 101)
+  press_flower(tab, 0.0, -468.0)
+
+  // The hand strays onto the seeds, which stay silent.
+  tab.point_at(flower(), 250.0, 0.0)
+  tab.pointer_up()
+  tab.point_at(flower(), 0.0, 468.0)
+  expect tab.texts(css("#degrees")) == ["90.900°"] and heard() == []
+  expect tab.attribute(css(".knob"), "transform") == "rotate(90) translate(0 -468)"
+}
+
+test "a strum that runs onto the ring doesn't turn it" {
+  tab = open_head("1/4", 101)
+  press_flower(tab, 0.0, -250.0)
+  tab.point_at(flower(), 0.0, -468.0)
+  tab.point_at(flower(), 468.0, 0.0)
+  expect tab.value("Fraction of a turn") == "1/4"
+}
+
+test "touching the ring without turning it keeps a fraction that's finer than the dial" {
+  tab = open_head("46368/121393", 101)
+  press_flower(tab, 0.0, -468.0)
+  tab.point_at(flower(), 0.0, -460.0)
+  expect tab.value("Fraction of a turn") == "46368/121393"
+}
