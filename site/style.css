@@ -96,6 +96,13 @@ main {
 .panel p:not(.danger) { color: var(--muted-foreground) }
 .panel input[type="range"] { width: 100% }
 
+.choices {
+  display: flex;
+  flex-wrap: wrap;
+  align-items: center;
+  gap: 0.3rem;
+}
+
 .choice {
   flex: none;
   min-width: 2.1rem;

@@ -8,6 +8,7 @@ import ./state/typing
 import ./views/angle_controls { AngleControls }
 import ./views/flower { Flower }
 import ./views/keyboard { Keyboard }
+import ./views/play_buttons { PlayButtons }
 import ./views/readout { Readout }
 import ./views/scale_picker { ScalePicker }
 import ./views/seed_controls { SeedControls }
@@ -41,7 +42,7 @@ view Page() {
     <main>
       <div class="stage">
         <Flower/>
-        <footer><Readout/></footer>
+        <footer><Readout/><PlayButtons/></footer>
       </div>
       <div class="controls">
         <AngleControls/>

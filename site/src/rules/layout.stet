@@ -1,5 +1,4 @@
-// How a scale lies on the typing keys. A degree counts the scale's notes up from middle C, and
-// carries on into the octaves above and below.
+// How a scale lies on the typing keys.
 import ./note { Note }
 import ./scale { Scale }
 
@@ -52,10 +51,8 @@ pub fn Layout.note_at(self, place: Place) -> Note? {
     any key in @scale.head.keys { key.first_seed == note.seed }
   }
 
-  degree = (place.row - home_row + @shift) * @degrees_per_row() + place.column
-  octave = degree.floor_div(@scale.size())
-  if octave > highest_octave { return none }
-  Note { seed: @scale.head.keys[degree.floor_mod(@scale.size())].first_seed, octave }
+  played = @scale.note((place.row - home_row + @shift) * @degrees_per_row() + place.column)
+  if played.octave > highest_octave { none } else { played }
 }
 
 // The home row may start anywhere from an octave below middle C to two above it.

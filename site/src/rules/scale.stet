@@ -1,6 +1,7 @@
 // Two-step scales, and the search for the seed counts that give one.
 import ./angle { Angle }
 import ./head { Head, SeedCount, same_seeds_same_gaps }
+import ./note { Note }
 
 // The page can only show or play a scale that's one of these, so these claims hold for all of them.
 pub type Scale { pub readonly head: Head, pub readonly small: Int, pub readonly large: Int }
@@ -35,6 +36,11 @@ pub fn Scale.of(take head: Head) -> Scale? {
 }
 
 pub fn Scale.size(self) -> Int { @head.keys.size }
+
+// A degree counts the scale's notes up from middle C, and carries on into the other octaves.
+pub fn Scale.note(self, degree: Int) -> Note {
+  Note { seed: @head.keys[degree.floor_mod(@size())].first_seed, octave: degree.floor_div(@size()) }
+}
 
 pub type Step = small | large
 

@@ -4,7 +4,7 @@ import ../sound/speaker { Speaker, Voice }
 import ./tuning
 
 // Each holder has one note at a time, and only it can let go of that.
-pub type Holder = pointer(Int) | typing(Text) | tap
+pub type Holder = pointer(Int) | typing(Text) | tap | autoplay
 
 data Held { id: Int, note: Note }
 

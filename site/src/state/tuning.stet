@@ -3,6 +3,7 @@ import ../rules/angle { Angle }
 import ../rules/disc { Disc }
 import ../rules/head { Head, SeedCount, max_seeds }
 import ../rules/scale as scales { Scale }
+import ../rules/spirals
 
 pub var angle = Angle(377, 987)
 pub var seed_count: SeedCount = 233
@@ -12,6 +13,7 @@ var wanted_size: SeedCount = 13
 
 pub live head = Head(@angle, @seed_count)
 pub live disc = Disc(@head)
+pub live families = spirals.families(@head)
 
 pub live two_step_counts = scales.two_step_counts(@angle, max_seeds)
 

@@ -4,6 +4,7 @@ import ../rules/head { Key }
 import ../rules/point { Point }
 import ../state/playing
 import ../state/tuning
+import ./threads { Threads }
 
 live seed_radius = 0.76 * tuning.disc.spacing
 
@@ -11,6 +12,7 @@ pub view Seeds() {
   live spokes = tuning.head.keys.filter(key => key.first_seed < key.last_seed)
 
   <circle class="disc" r={disc.radius}/>
+  <Threads/>
   for spoke in @spokes key spoke.first_seed { <Spoke spoke={spoke}/> }
   for seed, place in tuning.disc.places key seed { <Seed seed={seed} place={place}/> }
 }
