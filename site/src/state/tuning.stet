@@ -2,6 +2,7 @@
 import ../rules/angle { Angle }
 import ../rules/disc { Disc }
 import ../rules/head { Head, SeedCount, max_seeds }
+import ../rules/preset { Preset }
 import ../rules/scale as scales { Scale }
 import ../rules/spirals
 
@@ -35,6 +36,11 @@ pub fn turn_by(ticks: Int) {
 }
 
 pub fn set_seed_count(to: SeedCount) { @seed_count = to }
+
+pub fn choose_preset(chosen: Preset) {
+  set_angle(chosen.angle())
+  choose_scale(chosen.size)
+}
 
 pub fn choose_scale(size: SeedCount) {
   @wanted_size = size

@@ -1,6 +1,9 @@
 // The controls that set the angle.
 import icons { Icon }
 import ../rules/angle { Angle, Mistake, ticks_per_turn }
+import ../rules/note { cents }
+import ../rules/preset { Preset, story }
+import ../state/drift
 import ../state/tuning
 
 // A hundredth of a degree moves the outermost seeds by about their own width.
@@ -14,34 +17,62 @@ pub view AngleControls() {
       <h2>"Angle " <b id="degrees">{tuning.angle.degrees_text()}</b></h2>
       <FractionField/>
     </header>
-    <div class="slider-row">
-      <button
-        class="icon small ghost"
-        aria-label="Narrow the angle"
-        on.click={tuning.turn_by(-nudge_ticks)}
-      >
-        <Icon name={icons.minus}/>
-      </button>
-      <input
-        id="angle"
-        type="range"
-        aria-label="Angle"
-        aria-valuetext={tuning.angle.degrees_text()}
-        min="0"
-        max={ticks_per_turn - slider_step}
-        step={slider_step}
-        value={tuning.angle.ticks()}
-        on.input={tuning.set_angle(Angle.from_ticks(value))}
-      />
-      <button
-        class="icon small ghost"
-        aria-label="Widen the angle"
-        on.click={tuning.turn_by(nudge_ticks)}
-      >
-        <Icon name={icons.plus}/>
-      </button>
-    </div>
+    <Slider/>
+    <Presets/>
   </section>
+}
+
+view Slider() {
+  <div class="slider-row">
+    <button
+      class="icon small ghost"
+      aria-label="Narrow the angle"
+      on.click={tuning.turn_by(-nudge_ticks)}
+    >
+      <Icon name={icons.minus}/>
+    </button>
+    <input
+      id="angle"
+      type="range"
+      aria-label="Angle"
+      aria-valuetext={tuning.angle.degrees_text()}
+      min="0"
+      max={ticks_per_turn - slider_step}
+      step={slider_step}
+      value={tuning.angle.ticks()}
+      on.input={tuning.set_angle(Angle.from_ticks(value))}
+    />
+    <button
+      class="icon small ghost"
+      aria-label="Widen the angle"
+      on.click={tuning.turn_by(nudge_ticks)}
+    >
+      <Icon name={icons.plus}/>
+    </button>
+    <button class="choice" aria-pressed={drift.is_on} on.click={drift.toggle()}>
+      <Icon name={icons.rotate_cw}/>"Drift"
+    </button>
+  </div>
+}
+
+view Presets() {
+  live current = Preset.all.first_where(one => one.angle() == tuning.angle)
+  live interval = cents(tuning.angle.share, tuning.angle).to_fixed(1)
+
+  <div class="choices" role="group" aria-label="Angles to try">
+    for one in Preset.all {
+      <button class="choice" aria-pressed={@current == one} on.click={tuning.choose_preset(one)}>
+        {one.label}
+      </button>
+    }
+  </div>
+  <p id="story">
+    if @current is some(current) {
+      "{story(current)}"
+    } else {
+      "Each seed is {@interval}¢ past the last. A piano's keys are 100¢ apart."
+    }
+  </p>
 }
 
 view FractionField() {
@@ -81,6 +112,7 @@ view FractionField() {
       aria-invalid={@mistake is not none}
       autocomplete="off"
       value={edit @draft}
+      on.focus={drift.stop()}
       on.change={apply()}
       on.keydown.escape={show_angle()}
     />

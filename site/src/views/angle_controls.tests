@@ -38,3 +38,15 @@ test "Escape abandons what was typed" {
   tab.press("tab")
   expect tab.value("Fraction of a turn") == "377/987"
 }
+
+test "a preset sets its angle and scale, and its story goes when the angle moves on" {
+  tab = open_tab("/")
+  tab.type("Seeds", "3")
+  tab.click("Piano")
+  expect tab.texts(css(".panel [aria-pressed=true]")) == ["Piano", "7"]
+  expect tab.has_text(css("#story"), "A piano's fifth")
+  tab.click("Widen the angle")
+  expect tab.texts(css(".panel [aria-pressed=true]")) == ["7"]
+  expect tab.texts(css("#story"))
+    == ["Each seed is 700.0¢ past the last. A piano's keys are 100¢ apart."]
+}
