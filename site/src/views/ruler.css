@@ -20,7 +20,7 @@
   width: 2px;
   height: 2.4rem;
   background: #e07b1a;
-  transition: 1.1s ease-out;
+  transition: background-color 1.1s ease-out;
 }
 
 .octave::after { left: calc(100% - 1px) }

@@ -34,6 +34,9 @@ view Spoke(spoke: Key) {
 }
 
 view Seed(seed: Int, place: Point) {
+  // Seeds ripen from green at the center to russet at the rim. This is a percentage.
+  live ripeness = 100 * seed / tuning.seed_count
+
   <circle
     class="seed"
     class.in-scale={tuning.is_in_scale(seed)}
@@ -41,6 +44,6 @@ view Seed(seed: Int, place: Point) {
     cx={place.x.round_to(1)}
     cy={place.y.round_to(1)}
     r={@seed_radius}
-    style.--ripeness={F64(seed) / F64(tuning.seed_count)}
+    fill="hsl({68 - 48 * @ripeness / 100} {58 + @ripeness / 8}% {36 + @ripeness / 16}%)"
   />
 }
