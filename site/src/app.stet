@@ -12,6 +12,7 @@ import ./views/play_buttons { PlayButtons }
 import ./views/readout { Readout }
 import ./views/scale_picker { ScalePicker }
 import ./views/seed_controls { SeedControls }
+import ./views/sound_controls { SoundControls }
 
 with Speaker = Synth {}
 
@@ -38,6 +39,9 @@ view Page() {
         <h1>"Sunflower Scale Keyboard"</h1>
         <p>"One turn is one octave, so each seed's direction is its pitch."</p>
       </hgroup>
+      <div class="choices">
+        <SoundControls/>
+      </div>
     </header>
     <main>
       <div class="stage">

@@ -9,10 +9,13 @@ pub type Holder = pointer(Int) | typing(Text) | tap | autoplay
 data Held { id: Int, note: Note }
 
 var held = Map<Holder, Held>()
-var next_id = 0
+var drone_id: Int? = none
+var tone_count = 0
 var last_played: Note? = none
 
 pub var voice = Voice.harp
+
+pub live is_droning = @drone_id is not none
 
 // The last note, for as long as its seed is still in the head.
 pub live latest: Note? = if @last_played is some(note) and note.seed < tuning.seed_count {
@@ -29,11 +32,17 @@ pub fn is_lit(seed: Int) -> Bool { @pitches.has(tuning.angle.pitch(seed)) }
 
 pub fn is_held(note: Note) -> Bool { @notes.has(note) }
 
+// Returns the tone's id.
+fn start_tone(note: Note, in_voice: Voice) -> Int {
+  @tone_count += 1
+  Speaker.start(@tone_count, note.hertz(tuning.angle), in_voice)
+  @tone_count
+}
+
 pub fn hold(holder: Holder, note: Note) {
   let_go(holder)
-  Speaker.start(@next_id, note.hertz(tuning.angle), @voice)
-  @held[holder] = Held { id: @next_id, note }
-  @next_id += 1
+  id = start_tone(note, @voice)
+  @held[holder] = Held { id, note }
   @last_played = note
 }
 
@@ -52,6 +61,17 @@ pub action tap(note: Note) {
   hold(:tap, note)
   await sleep(300ms)
   let_go(:tap)
+}
+
+pub fn choose_voice(chosen: Voice) {
+  @voice = chosen
+  tap(@latest else Note { seed: 0 })
+}
+
+// The drone is the root, an octave down. An odd interval is much easier to hear against it.
+pub fn set_droning(is_on: Bool) {
+  if @drone_id is some(id) { Speaker.release(id) }
+  @drone_id = if is_on { start_tone(Note { seed: 0, octave: -1 }, :organ) } else { none }
 }
 
 task follow_angle {
