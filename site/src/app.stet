@@ -1,5 +1,6 @@
 // A sunflower's seed head as a keyboard. rules/ has the arithmetic, state/ has what the player has
 // set and is playing, and views/ draws it.
+import widgets/toasts
 import ./sound/speaker { Speaker }
 import ./sound/synth { Synth }
 import ./state/playing
@@ -12,6 +13,7 @@ import ./views/play_buttons { PlayButtons }
 import ./views/readout { Readout }
 import ./views/scale_picker { ScalePicker }
 import ./views/seed_controls { SeedControls }
+import ./views/share_button { ShareButton }
 import ./views/sound_controls { SoundControls }
 
 with Speaker = Synth {}
@@ -41,6 +43,7 @@ view Page() {
       </hgroup>
       <div class="choices">
         <SoundControls/>
+        <ShareButton/>
       </div>
     </header>
     <main>
@@ -55,5 +58,6 @@ view Page() {
         <Keyboard/>
       </div>
     </main>
+    <toasts.ToastList/>
   </div>
 }

@@ -5,12 +5,15 @@ import ../rules/head { Head, SeedCount, max_seeds }
 import ../rules/preset { Preset }
 import ../rules/scale as scales { Scale }
 import ../rules/spirals
+import ./address { Setting }
 
-pub var angle = Angle(377, 987)
-pub var seed_count: SeedCount = 233
+pub var angle = address.setting().angle
+pub var seed_count: SeedCount = address.setting().seed_count
 
 // Scales come and go as the angle turns, so the one in use is whichever is nearest to this size.
-var wanted_size: SeedCount = 13
+var wanted_size: SeedCount = address.setting().scale_size
+
+pub live setting = Setting { angle: @angle, seed_count: @seed_count, scale_size: @wanted_size }
 
 pub live head = Head(@angle, @seed_count)
 pub live disc = Disc(@head)
@@ -45,4 +48,12 @@ pub fn choose_preset(chosen: Preset) {
 pub fn choose_scale(size: SeedCount) {
   @wanted_size = size
   @seed_count = max(@seed_count, size)
+}
+
+task keep_in_address {
+  restart on @setting
+
+  // Browsers limit how often the address may change, so wait for a drag to pause.
+  await sleep(300ms)
+  address.show(@setting)
 }

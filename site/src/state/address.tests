@@ -1,0 +1,33 @@
+import test_tabs { BrowserTab, css, open_tab, wait }
+
+with test_tabs
+
+fn shown(tab: BrowserTab) -> List<Text> {
+  tab.texts(css("#degrees, #seed-count, .counts [aria-pressed=true]"))
+}
+
+test "the tuning lasts through a reload, and saving it leaves the focus alone" {
+  tab = open_tab("/")
+  tab.click("Piano")
+  tab.type("Seeds", "60")
+  wait(1s)
+  expect tab.is_focused("Seeds")
+  tab.reload()
+  expect shown(tab) == ["210.000°", "60", "7"]
+}
+
+test "a link that's copied straight after a change has that change" {
+  tab = open_tab("/")
+  tab.click("Orwell")
+  tab.click("Copy link")
+  expect (tab.copied() else "").ends_with("/?angle=69/305&seeds=233&scale=9")
+  expect tab.is_visible("Copied a link to this tuning.")
+}
+
+test "a damaged link opens the sunflower" {
+  expect shown(open_tab("/?angle=1/0&seeds=401&scale=many")) == ["137.508°", "233", "13"]
+}
+
+test "a link can't choose a scale that has three step sizes" {
+  expect shown(open_tab("/?angle=7/12&seeds=6&scale=6")) == ["210.000°", "6", "5"]
+}
