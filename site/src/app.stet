@@ -3,11 +3,13 @@
 import widgets/toasts
 import ./sound/speaker { Speaker }
 import ./sound/synth { Synth }
+import ./state/commands
 import ./state/playing
 import ./state/touch
 import ./state/typing
 import ./views/angle_controls { AngleControls }
 import ./views/flower { Flower }
+import ./views/help { Help }
 import ./views/keyboard { Keyboard }
 import ./views/play_buttons { PlayButtons }
 import ./views/readout { Readout }
@@ -31,7 +33,10 @@ task let_go_on_leaving {
 view Page() {
   <div
     class="page dark"
-    on.keydown={typing.press(event)}
+    on.keydown={
+      commands.press(event)
+      typing.press(event)
+    }
     on.keyup={typing.release(event)}
     on.pointerup={touch.lift(event.id)}
     on.pointercancel={touch.lift(event.id)}
@@ -44,6 +49,7 @@ view Page() {
       <div class="choices">
         <SoundControls/>
         <ShareButton/>
+        <Help/>
       </div>
     </header>
     <main>

@@ -7,6 +7,9 @@ import ../rules/scale as scales { Scale }
 import ../rules/spirals
 import ./address { Setting }
 
+// A hundredth of a degree is enough to see at the rim of a large head.
+const nudge_ticks = 10
+
 pub var angle = address.setting().angle
 pub var seed_count: SeedCount = address.setting().seed_count
 
@@ -37,6 +40,10 @@ pub fn turn_by(ticks: Int) {
   // A typed fraction may lie between two ticks, and only a real turn should round it.
   if ticks != 0 { set_angle(Angle.from_ticks(@angle.ticks() + ticks)) }
 }
+
+pub fn narrow() { turn_by(-nudge_ticks) }
+
+pub fn widen() { turn_by(nudge_ticks) }
 
 pub fn set_seed_count(to: SeedCount) { @seed_count = to }
 

@@ -3,11 +3,9 @@ import icons { Icon }
 import ../rules/angle { Angle, Mistake, ticks_per_turn }
 import ../rules/note { cents }
 import ../rules/preset { Preset, story }
+import ../state/commands
 import ../state/drift
 import ../state/tuning
-
-// A hundredth of a degree moves the outermost seeds by about their own width.
-pub const nudge_ticks = 10
 
 const slider_step = 100
 
@@ -24,11 +22,7 @@ pub view AngleControls() {
 
 view Slider() {
   <div class="slider-row">
-    <button
-      class="icon small ghost"
-      aria-label="Narrow the angle"
-      on.click={tuning.turn_by(-nudge_ticks)}
-    >
+    <button class="icon small ghost" aria-label="Narrow the angle" on.click={tuning.narrow()}>
       <Icon name={icons.minus}/>
     </button>
     <input
@@ -40,13 +34,10 @@ view Slider() {
       max={ticks_per_turn - slider_step}
       step={slider_step}
       value={tuning.angle.ticks()}
+      on.keydown={commands.keep_arrows(event)}
       on.input={tuning.set_angle(Angle.from_ticks(value))}
     />
-    <button
-      class="icon small ghost"
-      aria-label="Widen the angle"
-      on.click={tuning.turn_by(nudge_ticks)}
-    >
+    <button class="icon small ghost" aria-label="Widen the angle" on.click={tuning.widen()}>
       <Icon name={icons.plus}/>
     </button>
     <button class="choice" aria-pressed={drift.is_on} on.click={drift.toggle()}>

@@ -1,5 +1,6 @@
 // The slider that sets how many seeds there are.
 import ../rules/head { max_seeds }
+import ../state/commands
 import ../state/tuning
 
 table describe_steps(sizes: Int) -> Str {
@@ -26,6 +27,7 @@ pub view SeedControls() {
       min="1"
       max={max_seeds}
       value={tuning.seed_count}
+      on.keydown={commands.keep_arrows(event)}
       on.input={tuning.set_seed_count(value)}
     />
     <div class="marks">

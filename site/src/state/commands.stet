@@ -1,0 +1,41 @@
+// The keys that don't play notes.
+import widgets/shortcuts { Command }
+import ./autoplay
+import ./drift
+import ./playing
+import ./tuning
+import ./typing
+
+pub type Action = narrow | widen | lower | higher | hush
+
+pub live all: List<Command<Action>> = [
+  Command { id: :narrow, label: "Narrow the angle", keys: "left" },
+  Command { id: :widen, label: "Widen the angle", keys: "right" },
+  Command { id: :lower, label: "Move the typing keys lower", keys: "down" },
+  Command { id: :higher, label: "Move the typing keys higher", keys: "up" },
+  Command { id: :hush, label: "Stop everything", keys: "escape" },
+]
+
+var listener = shortcuts.Listener()
+
+pub fn press(event: KeyEvent) {
+  match (@listener.press(event, @all) else return) {
+    :narrow => tuning.narrow()
+    :widen => tuning.widen()
+    :lower => typing.shift_by(-1)
+    :higher => typing.shift_by(1)
+    :hush => hush()
+  }
+}
+
+// A slider calls this, so that its arrow keys don't run a command as well.
+pub fn keep_arrows(event: KeyEvent) {
+  if event.key.starts_with("Arrow") { event.stop_propagation() }
+}
+
+fn hush() {
+  autoplay.stop()
+  drift.stop()
+  playing.set_droning(false)
+  playing.let_go_of_all()
+}

@@ -1,0 +1,46 @@
+// Explains the idea, and lists the shortcuts.
+import icons { Icon }
+import widgets/dialog
+import widgets/shortcuts
+import ../state/commands
+
+pub view Help() {
+  var is_open = false
+
+  <button class="ghost" on.click={@is_open = true}><Icon name={icons.info}/>"How it works"</button>
+  if @is_open {
+    <dialog.Dialog class="help" aria-label="How it works" on.close={@is_open = false}>
+      <header class="row">
+        <h2>"How it works"</h2>
+        <button class="icon ghost end" aria-label="Close" on.click={@is_open = false}>
+          <Icon name={icons.x}/>
+        </button>
+      </header>
+      <Explanation/>
+      <shortcuts.Sheet commands={commands.all}/>
+    </dialog.Dialog>
+  }
+}
+
+view Explanation() {
+  <p>
+    <strong>"Direction is pitch. "</strong>
+    "Straight up is middle C, and once round clockwise is an octave. That's 1,200 cents (¢), and a "
+    "piano has a key at every hundred. Most seeds land in between."
+  </p>
+  <p>
+    <strong>"One angle makes everything. "</strong>
+    "Each seed grows the same fraction of a turn past the last. At 7/12, the thirteenth lands "
+    "exactly in line with the first, so the two merge into one key."
+  </p>
+  <p>
+    <strong>"Some counts make scales. "</strong>
+    "The gaps between the pitches never come in more than three sizes. At certain seed counts there "
+    "are just two, like the tones and semitones of a piano's white keys. Pick one of those counts, "
+    "and that many seeds turn gold, grow petals and take over your typing keys."
+  </p>
+  <p>
+    <strong>"Try this. "</strong>
+    "Choose Piano and Organ, hold A, D and G, and turn the ring to hear a major chord bend."
+  </p>
+}
