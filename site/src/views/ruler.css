@@ -25,6 +25,14 @@
 
 .octave::after { left: calc(100% - 1px) }
 
+.crowded .step { box-shadow: none }
+
+.crowded .step::before {
+  top: 100%;
+  width: 1px;
+  height: 1.3rem;
+}
+
 .step.lit::before {
   z-index: 1;
   background: white;

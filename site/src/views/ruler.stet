@@ -10,7 +10,7 @@ pub view Ruler(scale: Scale) {
   live pattern = scale.head.gaps().map(gap => Text(scale.step_of(gap).name)).join(", ")
 
   <div class="ruler" role="img" aria-label="The steps up from C: {@pattern}">
-    <div class="octave">
+    <div class="octave" class.crowded={scale.size() > 40}>
       for i, gap in scale.head.gaps() key i {
         <div
           class="step step-{scale.step_of(gap).name}"

@@ -1,8 +1,8 @@
 /* The heights are fixed, so that nothing below jumps about while the angle turns. */
 .counts {
-  display: flex;
+  display: grid;
+  grid-auto-flow: column;
   align-items: start;
-  gap: 0.2rem;
   height: 2.75rem;
   margin: -3px -3px -0.5rem;
   padding: 3px 3px 0;
@@ -10,10 +10,17 @@
   scrollbar-width: thin;
 }
 
+.counts button {
+  min-width: 0;
+  margin-right: 3px;
+  padding: 0;
+}
+
 .chosen { min-height: 5.5rem }
 
 .ungrown {
-  border-style: dashed;
+  background: none;
+  box-shadow: inset 0 0 0 1px var(--border);
   color: var(--muted-foreground);
 }
 

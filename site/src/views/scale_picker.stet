@@ -4,25 +4,19 @@ import ../rules/scale { Scale }
 import ../state/tuning
 import ./ruler { Ruler }
 
+const count_width = 40
+const counts_before_chosen = 6
+
 pub view ScalePicker() {
   <section class="panel" aria-label="Two-step scales">
     <header>
-      <h2>"Two-step scales"</h2>
-      <p>"These seed counts leave just two sizes of gap"</p>
+      <h2>
+        "Two-step scales "
+        if tuning.scale is some(scale) { <b id="scale-size">"{scale.size()} notes"</b> }
+      </h2>
+      <p>"Seed counts with just two sizes of gap"</p>
     </header>
-    <div class="counts">
-      for count in tuning.two_step_counts {
-        <button
-          class="choice"
-          class.ungrown={count > tuning.seed_count}
-          aria-label="Scale of {count} notes"
-          aria-pressed={tuning.scale_size == count}
-          on.click={tuning.choose_scale(count)}
-        >
-          {count}
-        </button>
-      }
-    </div>
+    <Counts/>
     <div class="chosen">
       if tuning.scale is some(scale) {
         <Ruler scale={scale}/>
@@ -36,14 +30,46 @@ pub view ScalePicker() {
   </section>
 }
 
+// An angle may have hundreds of these, so they scroll.
+view Counts() {
+  task show_chosen {
+    restart on tuning.angle
+
+    index = tuning.two_step_counts.find_where(count => tuning.scale_size == count) else return
+    Window.scroll("counts", max(index - counts_before_chosen, 0) * count_width, 0)
+  }
+
+  <div id="counts" class="counts" style.grid-auto-columns="{count_width}px">
+    for count in tuning.two_step_counts {
+      <button
+        class="choice"
+        class.ungrown={count > tuning.seed_count}
+        aria-label="Scale of {count} notes"
+        aria-pressed={tuning.scale_size == count}
+        on.click={tuning.choose_scale(count)}
+      >
+        {count}
+      </button>
+    }
+  </div>
+}
+
 // The cents are rounded, so the sum is shown in whole parts of an octave, where it's exact.
 view Steps(scale: Scale) {
   live angle = scale.head.angle
   live counts = scale.step_counts()
 
+  // Rounding must never make a step look like nothing, or the two steps look alike.
+  live finest = cents(min(scale.small, scale.large - scale.small), @angle)
+  live places = if @finest < 0.2 { 3 } else { 1 }
+
   <p id="steps">
-    <span class="large">"{@counts.0} large of {cents(scale.large, @angle).to_fixed(1)}¢"</span>
-    <span class="small">"{@counts.1} small of {cents(scale.small, @angle).to_fixed(1)}¢"</span>
+    <span class="large">
+      "{@counts.0} large of {cents(scale.large, @angle).to_fixed(@places)}¢"
+    </span>
+    <span class="small">
+      "{@counts.1} small of {cents(scale.small, @angle).to_fixed(@places)}¢"
+    </span>
     <span class="sum">
       "({@counts.0}×{scale.large} + {@counts.1}×{scale.small}) / {@angle.parts} = 1 octave"
     </span>

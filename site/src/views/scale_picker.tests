@@ -1,4 +1,4 @@
-import test_tabs { BrowserTab, css }
+import test_tabs { BrowserTab, css, open_tab }
 import ../listening { open_head }
 
 with test_tabs
@@ -39,4 +39,18 @@ test "an angle with only equal gaps offers nothing, and says why" {
   tab = open_head(each("0/1", "1/2"), 50)
   expect tab.count(css(".counts button, .ruler, .mark")) == 0
   expect tab.has_text(css(".chosen"), "every gap is the same size")
+}
+
+test "two steps that are nearly the same are still told apart" {
+  tab = open_head("100000/299999", 3)
+  expect tab.texts(css("#steps span"))[..2] == ["2 large of 400.001¢", "1 small of 399.997¢"]
+}
+
+test "the chosen count is scrolled into view when there are hundreds" {
+  tab = open_tab("/?angle=1/400&scale=150")
+  expect tab.texts(css("#scale-size")) == ["150 notes"]
+  row = tab.bounding_box(css(".counts"))
+  expect tab.bounding_box("Scale of 150 notes").overlaps(row)
+  tab.click("Mavila")
+  expect tab.bounding_box("Scale of 7 notes").overlaps(row)
 }
