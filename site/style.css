@@ -67,7 +67,7 @@ main {
   display: grid;
   grid-template-columns: minmax(0, 1fr);
   gap: 0.4rem;
-  padding-block: clamp(0.6rem, 6vh - 2.4rem, 1.5rem);
+  padding-block: clamp(0.5rem, 8vh - 2.9rem, 2rem);
 }
 
 .panel + .panel { border-top: 1px solid var(--border) }
@@ -120,5 +120,6 @@ main {
 
 @media (max-width: 56rem) {
   .page { padding-inline: 0.75rem }
+  .masthead .ghost { padding-inline: 0.5rem }
   main { grid-template-columns: minmax(0, 1fr) }
 }

@@ -13,4 +13,12 @@ form input {
   text-align: center;
 }
 
-[role="alert"] { flex-basis: 100% }
+/* Advice takes the story's place, so that nothing moves out from under a click when it appears. */
+.panel { position: relative }
+.panel:has([role="alert"]) #story { visibility: hidden }
+
+[role="alert"] {
+  position: absolute;
+  grid-row: 4;
+  top: 0;
+}

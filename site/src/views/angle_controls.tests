@@ -50,3 +50,12 @@ test "a preset sets its angle and scale, and its story goes when the angle moves
   expect tab.texts(css("#story"))
     == ["Each seed is 700.0¢ past the last. A piano's keys are 100¢ apart."]
 }
+
+test "advice about a mistake doesn't move the buttons" {
+  tab = open_tab("/")
+  before = tab.bounding_box("Piano")
+  tab.type("Fraction of a turn", "7/")
+  tab.press("enter")
+  expect tab.is_visible(role(:alert)) and tab.bounding_box("Piano") == before
+  expect not tab.bounding_box(role(:alert)).overlaps(before)
+}

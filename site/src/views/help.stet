@@ -7,7 +7,9 @@ import ../state/commands
 pub view Help() {
   var is_open = false
 
-  <button class="ghost" on.click={@is_open = true}><Icon name={icons.info}/>"How it works"</button>
+  <button class="ghost" aria-label="How it works" on.click={@is_open = true}>
+    <Icon name={icons.info}/><span class="wide-only">"How it works"</span>
+  </button>
   if @is_open {
     <dialog.Dialog class="help" aria-label="How it works" on.close={@is_open = false}>
       <header class="row">

@@ -1,5 +1,6 @@
 #readout {
   display: grid;
+  margin: 0;
   flex: 1 0 16rem;
 }
 

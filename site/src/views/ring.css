@@ -24,3 +24,7 @@ path {
   stroke-linecap: round;
   stroke-linejoin: round;
 }
+
+@media (max-width: 36rem) {
+  text { font-size: 32px }
+}

@@ -19,5 +19,7 @@ action copy_link() {
 }
 
 pub view ShareButton() {
-  <button class="ghost" on.click={copy_link()}><Icon name={icons.link}/>"Copy link"</button>
+  <button class="ghost" aria-label="Copy link" on.click={copy_link()}>
+    <Icon name={icons.link}/><span class="wide-only">"Copy link"</span>
+  </button>
 }

@@ -4,5 +4,5 @@ polyline {
   stroke-linejoin: round;
 }
 
-.thread { stroke: #7a541a }
+.thread { stroke: #66441a }
 .strummed { stroke: #ffe08ab8 }

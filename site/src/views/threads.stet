@@ -15,7 +15,7 @@ pub view Threads() {
       <polyline
         class="thread"
         points={points_of(family.arm(number))}
-        stroke-width={0.8 * tuning.disc.spacing}
+        stroke-width={0.6 * tuning.disc.spacing}
       />
     }
   }
