@@ -58,6 +58,8 @@ pub fn Head.add_seed(edit self) {
   @seed_count += 1
 }
 
+pub fn Head.has_merged_seeds(self) -> Bool { @keys.size < @seed_count }
+
 // The gap from each key up to the next, in parts of an octave. The last one ends on the root, an
 // octave up.
 pub fn Head.gaps(self) -> List<Int> {

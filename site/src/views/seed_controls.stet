@@ -12,13 +12,12 @@ table describe_steps(sizes: Int) -> Str {
 pub view SeedControls() {
   live keys = tuning.head.keys.size.with_noun("key", "keys")
   live steps = describe_steps(Set.of(tuning.head.gaps()).size)
-  live has_merged = tuning.head.keys.size < tuning.seed_count
 
   <section class="panel" aria-label="Number of seeds">
     <header>
       <h2>"Seeds " <b id="seed-count">{tuning.seed_count}</b></h2>
       <p id="head-summary">
-        if @has_merged { "Merged into " } "{@keys}, with {@steps}"
+        if tuning.head.has_merged_seeds() { "Merged into " } "{@keys}, with {@steps}"
       </p>
     </header>
     <input

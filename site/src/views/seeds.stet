@@ -6,7 +6,8 @@ import ../state/playing
 import ../state/tuning
 import ./threads { Threads }
 
-live seed_radius = 0.76 * tuning.disc.spacing
+// Seeds shrink to make room for spokes, which would otherwise run under the seeds of other keys.
+live seed_radius = (if tuning.head.has_merged_seeds() { 0.52 } else { 0.76 }) * tuning.disc.spacing
 
 pub view Seeds() {
   live spokes = tuning.head.keys.filter(key => key.first_seed < key.last_seed)

@@ -11,3 +11,10 @@ test "each seed is drawn in its direction, and those that share one are joined" 
   expect tab.count(css(`.seed[cx="90.6"][cy="0"]`)) == 1
   expect tab.count(css(`.seed[cx="0"][cy="117"]`)) == 1
 }
+
+test "the threads give way as soon as there's a spoke" {
+  tab = open_tab("/?angle=7/24&seeds=24")
+  expect tab.count(css(".thread")) == 7 and tab.count(css(".spoke")) == 0
+  tab.type("Seeds", "25")
+  expect tab.count(css(".thread")) == 0 and tab.count(css(".spoke")) == 1
+}

@@ -10,7 +10,8 @@ fn points_of(seeds: [Int]) -> Text {
 pub view Threads() {
   live shown = if autoplay.family is none { tuning.families.first() } else { autoplay.family }
 
-  if @shown is some(family) and family.is_plain() {
+  // Among spokes, a thread would look like part of a key.
+  if @shown is some(family) and family.is_plain() and not tuning.head.has_merged_seeds() {
     for number in 0..family.arm_count {
       <polyline
         class="thread"
