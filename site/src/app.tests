@@ -1,4 +1,5 @@
-import test_tabs { css, open_tab }
+import test_tabs { css, open_tab, wait }
+import ./listening { flower, press_flower }
 
 with test_tabs
 
@@ -11,4 +12,27 @@ test "the page fits a phone's width, and all of it fits a laptop's screen" {
 
   tab.resize(360, 740)
   expect not tab.overflows_horizontally(css("html"))
+}
+
+// The other tests replace the Speaker. These two use the real one, and fail if Web Audio throws.
+test "the synthesizer plays, bends and cuts short more tones than it lets ring" {
+  set_time_limit(120s)
+  tab = open_tab("/?seeds=100")
+  for voice in ["Harp", "Chime", "Organ"] {
+    tab.click(voice)
+    tab.key_down("0")
+    press_flower(tab, -400.0, 0.0)
+    tab.point_at(flower(), 400.0, 0.0)
+    tab.pointer_up()
+    tab.press("right")
+    tab.key_up("0")
+    wait(1s)
+  }
+
+  expect tab.count(css(".lit")) == 0
+}
+
+test "random use never breaks the page" {
+  set_time_limit(120s)
+  open_tab("/?seeds=30").run_random_steps(60)
 }

@@ -1,5 +1,5 @@
 // The ring around the flower, which turns the angle.
-import ./angle { Angle, ticks_per_turn }
+import ./angle { ticks_per_turn }
 import ./head { SeedCount }
 import ./point { Point, turns_between }
 

@@ -1,4 +1,4 @@
-import test_tabs { browser_only, css }
+import test_tabs { css }
 import ../listening { Silent, flower, heard, open_head, still_held }
 import ../sound/speaker { Speaker }
 
@@ -22,4 +22,13 @@ test "the bare ground between the spokes is silent" {
   tab.point_at(flower(), 150.0, 150.0)
   tab.pointer_down()
   expect heard() == []
+}
+
+test "the readout follows its seed as the angle turns, and goes when the seed does" {
+  tab = open_head("7/12", 5)
+  tab.press("b")
+  tab.type("Angle", "30000")
+  expect tab.texts(css("#readout > *")) == ["E♭", "Seed 4 · 300.0¢ above C · 155.6 Hz"]
+  tab.type("Seeds", "3")
+  expect tab.is_visible("Drag over the seeds to play")
 }
