@@ -64,7 +64,9 @@ pub fn Head.has_merged_seeds(self) -> Bool { @keys.size < @seed_count }
 // octave up.
 pub fn Head.gaps(self) -> List<Int> {
   claim result.size == @keys.size
-  claim every i in 0..result.size { result[i] == @gap_above(i) and result[i] > 0 }
+  claim every i in 1..result.size { result[i - 1] == @keys[i].pitch - @keys[i - 1].pitch }
+  claim result[result.size - 1] == @angle.parts - @keys[result.size - 1].pitch
+  claim every gap in result { gap > 0 }
   claim result.sum() == @angle.parts
 
   var gaps = List<Int>()
