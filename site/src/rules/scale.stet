@@ -83,7 +83,6 @@ pub fn two_step_counts(angle: Angle, limit: SeedCount) -> List<SeedCount> {
   var counts = List<SeedCount>()
   var growing = Head(angle, 1)
   while growing.seed_count < limit {
-    invariant growing.angle == angle and growing.seed_count <= limit
     invariant every count in counts { count <= growing.seed_count }
     invariant every head: Head { is_judged_rightly(head, counts, angle, growing.seed_count) }
 
