@@ -38,3 +38,10 @@ test "the help's chord is a major one, and opening the help doesn't leave it stu
   tab.click("Close")
   expect tab.count(role(:dialog)) == 0
 }
+
+test "Escape also lets go of a key that's stuck down" {
+  tab = open_tab("/?seeds=20")
+  tab.key_down("a")
+  tab.press("escape")
+  expect heard() == [261.6] and still_held() == []
+}

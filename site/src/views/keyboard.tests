@@ -22,6 +22,7 @@ test "each key is marked with how far it is from a piano's" {
   tab = open_head("377/987", 5)
   expect tab.texts(css(".caps:nth-child(3) .cap"))[..6]
     == ["A C", "S D −25¢", "D F −42¢", "F F♯ +33¢", "G A +17¢", "H C"]
+  expect tab.texts(css(".caps:nth-child(3) .root")) == ["A C", "H C"]
 }
 
 test "a held key sounds once, and stops even if the scale has gone meanwhile" {
@@ -29,7 +30,7 @@ test "a held key sounds once, and stops even if the scale has gone meanwhile" {
   tab.key_down("g")
   tab.key_repeat("g")
   tab.key_down("a")
-  expect still_held() == [440.0, 261.6]
+  expect heard() == [440.0, 261.6] and still_held() == heard()
   expect tab.texts(css(".down .legend")) == ["A", "G", "N", "/"]
   tab.type("Angle", "180000")
   tab.key_up("g")

@@ -11,7 +11,7 @@ pub view Ring() {
     <circle class="track" r={dial.radius} stroke-width={dial.width}/>
     for i, name in piano_names key i {
       at = Point.polar(F64(i) / F64(piano_names.size), dial.radius)
-      <text x={at.x} y={at.y}>{name}</text>
+      <text x={at.x.round()} y={at.y.round()}>{name}</text>
     }
     <g class="knob" transform="rotate({360.0 * @knob_turns}) translate(0 {-dial.radius})">
       <rect x="-44" y="-22" width="88" height="44" rx="22"/>

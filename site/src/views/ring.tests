@@ -30,3 +30,9 @@ test "touching the ring without turning it keeps a fraction that's finer than th
   tab.point_at(flower(), 0.0, -460.0)
   expect tab.value("Fraction of a turn") == "46368/121393"
 }
+
+test "the piano's notes go clockwise from C at the top" {
+  tab = open_head("1/4", 9)
+  expect tab.texts(css(`.ring text[y="-468"]`)) == ["C"]
+  expect tab.texts(css(`.ring text[x="468"]`)) == ["E♭"]
+}

@@ -12,6 +12,7 @@ test "the piano's angle offers its two-step counts, and describes the one that's
   expect chosen(tab) == ["5"]
   expect tab.texts(css("#steps span"))
     == ["2 large of 300.0¢", "3 small of 200.0¢", "(2×3 + 3×2) / 12 = 1 octave"]
+  expect tab.texts(css(".piano div")).join(" ") == "C C♯ D E♭ E F F♯ G A♭ A B♭ B C"
   expect tab.name_of(css(".ruler")) == "The steps up from C: small, small, large, small, large"
   expect tab.count(css(`.ruler .step-large[style*="flex-grow: 3"]`)) == 2
   expect tab.count(css(`.ruler .step-small[style*="flex-grow: 2"]`)) == 3

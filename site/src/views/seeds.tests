@@ -18,3 +18,9 @@ test "the threads give way as soon as there's a spoke" {
   tab.type("Seeds", "25")
   expect tab.count(css(".thread")) == 0 and tab.count(css(".spoke")) == 1
 }
+
+test "a spoke runs from its first seed to its last" {
+  tab = open_tab("/?angle=1/4&seeds=5")
+  ends = ["x1", "y1", "x2", "y2"].filter_map(name => tab.attribute(css(".spoke"), name)?.to_float())
+  expect ends.map(end => end.round()) == [0.0, -65.0, 0.0, -194.0]
+}
