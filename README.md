@@ -4,7 +4,7 @@ A seed head that you can play, for anyone who's curious about the notes between 
 
 - **Strum** by dragging over the seeds or petals, with the mouse or several fingers. The buttons under the flower play its spirals or its scale for you.
 - **Turn the angle** with the outer ring, the slider or ← and →. You can also type a fraction such as 7/12, pick one of six angles, or let it drift. Notes that you're holding bend with it.
-- **Pick a two-step scale** from the seed counts that the page has found. That many of the innermost seeds turn gold, grow petals and take over your typing keys, with middle C on A. ↑ and ↓ move the keys along the scale, and Escape stops everything.
+- **Pick a two-step scale** from the seed counts that the page has found. That many of the innermost seeds turn gold, grow petals and take over your typing keys, with middle C on the A key. ↑ and ↓ move the keys along the scale, and Escape stops everything.
 - **Copy link** shares the angle, the seed count and the scale.
 
 A head has 1 to 400 seeds, and a turn has at most 360,000 parts. If your scale disappears as you turn the angle or remove seeds, the one nearest in size stands in for it. The typing keys go by position, and are labeled as on a US keyboard.
