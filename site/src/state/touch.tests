@@ -1,8 +1,23 @@
-import test_tabs
+import test_tabs { css }
 import ../listening { Silent, flower, heard, open_head, press_flower, still_held }
 import ../sound/speaker { Speaker }
 
 with test_tabs, Speaker = Silent {}
+
+test "a press off a seed's center sounds that seed, and not the spoke that runs under it" {
+  tab = open_head("55/144", 233)
+  press_flower(tab, -88.4, 39.8)
+  expect tab.texts(css("#readout > *")) == ["A♭ +33¢", "Seed 29 · 833.3¢ above C · 423.4 Hz"]
+  tab.pointer_up()
+  press_flower(tab, 3.8, -81.5)
+  expect heard() == [423.4, 265.4] and tab.has_text(css("#readout"), "Seed 22 ·")
+}
+
+test "a seed that has no spoke of its own still wins over its neighbor's" {
+  tab = open_head("69/305", 400)
+  press_flower(tab, 138.8, -120.2)
+  expect heard() == [287.8] and tab.has_text(css("#readout"), "Seed 174 ·")
+}
 
 test "a stroke along a spoke sounds its one key once" {
   tab = open_head("1/4", 100)
