@@ -4,12 +4,16 @@ import ./point { Point }
 
 pub const radius = 296.0
 
+// The width of the line round each seed, half of which lies outside its radius.
+pub const outline_width = 1.5
+
 pub type Disc {
   // Every seed gets the same area, as in a real sunflower. This is the radius of a circle that
   // size.
   pub readonly spacing: F64,
+  pub readonly seed_radius: F64,
   pub readonly places: List<Point>,
-  keys: List<Key>,
+  head: Head,
 }
 
 pub fn Disc.new(head: Head) -> Disc {
@@ -18,12 +22,26 @@ pub fn Disc.new(head: Head) -> Disc {
     Point.polar(head.angle.turns_to(seed), spacing * (F64(seed) + 0.5).sqrt())
   })
 
-  Disc { spacing, places, keys: head.keys }
+  // Seeds shrink to make room for spokes, which would otherwise run under the seeds of other keys.
+  seed_radius = (if head.has_merged_seeds() { 0.52 } else { 0.76 }) * spacing
+  Disc { spacing, seed_radius, places, head }
+}
+
+// The point is on this seed as it's drawn, and nearer to its center than to any other's.
+spec fn is_pressed(disc: Disc, seed: Int, point: Point) -> Bool {
+  distance = point.distance_to(disc.places[seed])
+  distance <= disc.seed_radius + outline_width / 2.0 and every other in 0..disc.places.size {
+    other == seed or distance < point.distance_to(disc.places[other])
+  }
 }
 
 // A key reaches a little past the seeds that are drawn, and all along the spoke that joins them.
 pub fn Disc.key_at(self, point: Point) -> Key? {
-  nearest = try @keys.min_by(key => @distance(key, point))
+  claim every seed in 0..@places.size {
+    if is_pressed(self, seed, point) { result?.pitch == @head.angle.pitch(seed) }
+  }
+
+  nearest = try @head.keys.min_by(key => @distance(key, point))
   if @distance(nearest, point) <= @spacing { nearest } else { none }
 }
 

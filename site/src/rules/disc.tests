@@ -23,3 +23,18 @@ test "every seed of a full sunflower can be hit" {
   disc = Disc(Head(Angle(377, 987), 400))
   for seed, place in disc.places { expect disc.key_at(place)?.first_seed == seed }
 }
+
+// Seeds only merge if a turn has fewer parts than there are seeds, which few Parts do.
+test "a press anywhere on a seed finds its pitch" (share: u32, parts: SeedCount, extra: SeedCount) {
+  angle = Angle(share, parts)
+  disc = Disc(Head(angle, min(parts / 2 + extra, 400)))
+  for seed, place in disc.places {
+    offset = Point.polar(F64(seed % 7) / 7.0, disc.seed_radius * F64(seed % 5) / 4.0)
+    point = Point { x: place.x + offset.x, y: place.y + offset.y }
+
+    // Where seeds overlap, the point may belong to another.
+    distances = disc.places.map(other => point.distance_to(other))
+    winner = distances.find(distances.min() else panic("no seeds")) else panic("not listed")
+    expect disc.key_at(point)?.pitch == angle.pitch(winner)
+  }
+}

@@ -5,11 +5,7 @@
   stroke-linecap: round;
 }
 
-.seed {
-  stroke: var(--soil);
-  stroke-width: 1.5;
-}
-
+.seed { stroke: var(--soil) }
 .in-scale { fill: var(--gold) }
 
 /* A key lights at once, and fades about as slowly as its sound does. */

@@ -6,9 +6,6 @@ import ../state/playing
 import ../state/tuning
 import ./threads { Threads }
 
-// Seeds shrink to make room for spokes, which would otherwise run under the seeds of other keys.
-live seed_radius = (if tuning.head.has_merged_seeds() { 0.52 } else { 0.76 }) * tuning.disc.spacing
-
 pub view Seeds() {
   live spokes = tuning.head.keys.filter(key => key.first_seed < key.last_seed)
 
@@ -30,7 +27,7 @@ view Spoke(spoke: Key) {
     y1={@inner.y}
     x2={@outer.x}
     y2={@outer.y}
-    stroke-width={@seed_radius}
+    stroke-width={tuning.disc.seed_radius}
   />
 }
 
@@ -44,7 +41,8 @@ view Seed(seed: Int, place: Point) {
     class.lit={playing.is_lit(seed)}
     cx={place.x.round_to(1)}
     cy={place.y.round_to(1)}
-    r={@seed_radius}
+    r={tuning.disc.seed_radius}
+    stroke-width={disc.outline_width}
     fill="hsl({68 - 48 * @ripeness / 100} {58 + @ripeness / 8}% {36 + @ripeness / 16}%)"
   />
 }
