@@ -17,11 +17,14 @@ An angle is a pair of whole numbers, and so every pitch and gap is a whole numbe
 - **The gaps always total one octave,** and none is empty (`head.stet`). So do the large and small steps that are counted for a scale (`scale.stet`).
 - **A two-step scale has exactly two sizes of gap.** No other kind of scale can be made. The search finds every seed count that gives one, and no other count (`scale.stet`).
 - **The typing keys are given only notes of the scale,** and every note of it can be brought onto the home row (`layout.stet`).
+- **A point on a seed finds a key of that seed's pitch,** whatever spokes run under it. Where seeds overlap, the one with the nearest center wins (`disc.stet`).
 
 The proofs are about calls that return, and don't rule out a panic. The rest is **only tested**:
 
 - that the page shows those keys and scales, and asks for the right frequency when one is played;
-- reading a typed angle, putting it in its lowest terms, finding the key under a finger, and finding the spirals;
+- reading a typed angle, putting it in its lowest terms, and finding the spirals;
+- where the seeds are drawn, and which point a finger is on;
+- that a spoke sounds its key off the seeds, that a petal sounds its note, and that bare ground is silent;
 - that a head never has more than three sizes of gap, and that a scale has a note for each of its seeds;
 - that notes stop when a gesture is interrupted or the tab is left.
 

@@ -15,6 +15,7 @@ pub type Disc {
   pub readonly places: List<Point>,
   head: Head,
 }
+  claim @places.size == @head.seed_count
 
 pub fn Disc.new(head: Head) -> Disc {
   spacing = radius / (F64(head.seed_count).sqrt() + 1.0)
@@ -35,14 +36,23 @@ spec fn is_pressed(disc: Disc, seed: Int, point: Point) -> Bool {
   }
 }
 
-// A key reaches a little past the seeds that are drawn, and all along the spoke that joins them.
+// Seeds are drawn over the spokes, so they come first. Off them, a key reaches a little past its
+// seeds, and all along the spoke that joins them.
 pub fn Disc.key_at(self, point: Point) -> Key? {
   claim every seed in 0..@places.size {
     if is_pressed(self, seed, point) { result?.pitch == @head.angle.pitch(seed) }
   }
 
+  if @seed_at(point) is some(pressed) { return @head.key_of(pressed) }
   nearest = try @head.keys.min_by(key => @distance(key, point))
   if @distance(nearest, point) <= @spacing { nearest } else { none }
+}
+
+fn Disc.seed_at(self, point: Point) -> Int? {
+  seeds = List.filled_by(@places.size, seed => seed)
+  nearest = try seeds.min_by(seed => point.distance_to(@places[seed]))
+  is_on_it = point.distance_to(@places[nearest]) <= @seed_radius + outline_width / 2.0
+  if is_on_it { nearest } else { none }
 }
 
 fn Disc.distance(self, key: Key, point: Point) -> F64 {

@@ -19,6 +19,14 @@ test "a spoke is one key from end to end, and there's none between two spokes" {
   expect cross().key_at(Point { x: 150.0, y: 150.0 }) is none
 }
 
+test "a spoke is its own key except where it runs under another key's seed" {
+  // The spoke of seeds 7 and 151 passes under seed 62, which is 144 from the center.
+  angle = Angle(55, 144)
+  disc = Disc(Head(angle, 233))
+  found = [72.0, 144.0, 203.0].filter_map(out => disc.key_at(Point.polar(angle.turns_to(7), out)))
+  expect found.map(key => key.first_seed) == [7, 62, 7]
+}
+
 test "every seed of a full sunflower can be hit" {
   disc = Disc(Head(Angle(377, 987), 400))
   for seed, place in disc.places { expect disc.key_at(place)?.first_seed == seed }

@@ -58,6 +58,11 @@ pub fn Head.add_seed(edit self) {
   @seed_count += 1
 }
 
+pub fn Head.key_of(self, seed: Int) -> Key? {
+  pitch = @angle.pitch(seed)
+  @keys.first_where(key => key.pitch == pitch)
+}
+
 pub fn Head.has_merged_seeds(self) -> Bool { @keys.size < @seed_count }
 
 // The gap from each key up to the next, in parts of an octave. The last one ends on the root, an

@@ -19,6 +19,13 @@ test "a seed that has no spoke of its own still wins over its neighbor's" {
   expect heard() == [287.8] and tab.has_text(css("#readout"), "Seed 174 ·")
 }
 
+test "a stroke from one side of a seed to the other sounds only that seed" {
+  tab = open_head("55/144", 233)
+  press_flower(tab, -88.4, 39.8)
+  tab.point_at(flower(), -94.0, 26.0)
+  expect heard() == [423.4]
+}
+
 test "a stroke along a spoke sounds its one key once" {
   tab = open_head("1/4", 100)
   press_flower(tab, -60.0, 0.0)
