@@ -18,6 +18,35 @@ test "an arrow on a slider moves only that slider" {
   expect tab.texts(css("#degrees, #seed-count")) == ["210.100°", "21"]
 }
 
+test "after a typed angle, ↑ moves the typing keys as far as they go, and leaves the angle" {
+  tab = open_tab("/?scale=7")
+  tab.type("Fraction of a turn", "7/12")
+  for key in ["enter", "up", "a", "up", "up", "up", "a"] { tab.press(key) }
+  expect tab.value("Fraction of a turn") == "7/12"
+  expect heard() == [523.3, 1046.5]
+}
+
+test "after a typed angle, → and ← nudge it there and back" {
+  tab = open_tab("/")
+  tab.type("Fraction of a turn", "18/31")
+  tab.press("enter")
+  tab.press("right")
+  expect tab.texts(css("#degrees")) == ["209.042°"]
+  tab.press("left")
+  expect tab.value("Fraction of a turn") == "18/31"
+}
+
+test "on the Seeds slider, ↓ moves the typing keys and → adds a seed" {
+  tab = open_tab("/")
+  tab.click("Piano")
+  tab.type("Seeds", "100")
+  tab.press("down")
+  tab.press("a")
+  expect tab.texts(css("#seed-count")) == ["100"] and heard() == [130.8]
+  tab.press("right")
+  expect tab.texts(css("#seed-count")) == ["101"] and tab.value("Fraction of a turn") == "7/12"
+}
+
 test "Escape stops everything" {
   tab = open_tab("/?seeds=20")
   for button in ["Drone", "Scale", "Drift"] { tab.click(button) }
