@@ -47,6 +47,40 @@ test "on the Seeds slider, ↓ moves the typing keys and → adds a seed" {
   expect tab.texts(css("#seed-count")) == ["101"] and tab.value("Fraction of a turn") == "7/12"
 }
 
+// Tab finds the controls, so this covers any that's added later.
+test "whichever control has the focus, ↑ and ↓ move the typing keys and never the tuning" {
+  set_time_limit(120s)
+  tab = open_tab("/?angle=7/12&seeds=20&scale=7")
+  var sliders_met = 0
+  for _ in 0..tab.count(css(`:is(button, input):not([tabindex="-1"])`)) {
+    tab.press("tab")
+    sliders_met += tab.count(css(`[type="range"]:focus`))
+    for (arrow, hertz) in [("up", 523.3), ("down", 261.6)] {
+      for modifier in ["", "shift+", "ctrl+", "alt+", "meta+"] {
+        tab.press("{modifier}{arrow}")
+        expect tab.texts(css("#degrees, #seed-count")) == ["210.000°", "20"]
+      }
+
+      if tab.is_focused("Fraction of a turn") { continue }
+      tab.press("a")
+      expect heard().last() == hertz
+    }
+  }
+
+  expect sliders_met == tab.count(css(`[type="range"]`))
+}
+
+test "a held ↑ or ↓ leaves a slider alone once the keys can go no further, or if there are none" {
+  (fraction, degrees) = each(("7/12", "210.000°"), ("1/2", "180.000°"))
+  arrow = each("up", "down")
+  tab = open_tab("/?angle={fraction}&seeds=20&scale=7")
+  tab.focus(each("Angle", "Seeds"))
+  tab.key_down(arrow)
+  for _ in 0..4 { tab.key_repeat(arrow) }
+  expect tab.texts(css("#degrees, #seed-count")) == [degrees, "20"]
+  expect tab.is_disabled(if arrow == "up" { "Higher" } else { "Lower" })
+}
+
 test "Escape stops everything" {
   tab = open_tab("/?seeds=20")
   for button in ["Drone", "Scale", "Drift"] { tab.click(button) }
