@@ -9,6 +9,8 @@ A seed head that you can play, for anyone who's curious about the notes between 
 
 A head has 1 to 400 seeds, and a turn has at most 360,000 parts. If your scale disappears as you turn the angle or remove seeds, the one nearest in size stands in for it. The typing keys go by position, and are labeled as on a US keyboard.
 
+↑ and ↓ move the typing keys wherever the focus is, except in the fraction field and the help. A slider that you've clicked or tabbed to keeps ←, →, Home and End. Once Enter has accepted a typed angle, all the keys work as on a fresh page, where ← and → nudge it by 0.01°.
+
 ## The rules
 
 An angle is a pair of whole numbers, and so every pitch and gap is a whole number of parts of an octave. These rules are **proved** for every angle and seed count:
@@ -26,6 +28,7 @@ The proofs are about calls that return, and don't rule out a panic. The rest is 
 - where the seeds are drawn, and which point a finger is on;
 - that a spoke sounds its key off the seeds, that a petal sounds its note, and that bare ground is silent;
 - that a head never has more than three sizes of gap, and that a scale has a note for each of its seeds;
+- that ↑ and ↓ never change the angle or the seed count;
 - that notes stop when a gesture is interrupted or the tab is left.
 
 No test listens to the sound itself. They only check that the synthesizer runs in Chromium without an error.

@@ -28,9 +28,14 @@ pub fn press(event: KeyEvent) {
   }
 }
 
-// A slider calls this, so that its arrow keys don't run a command as well.
-pub fn keep_arrows(event: KeyEvent) {
-  if event.key.starts_with("Arrow") { event.stop_propagation() }
+// A slider calls this. It keeps ← and →, which then run no command, and gives up ↑ and ↓. Those
+// would move it even with a modifier such as Shift, when no command takes them.
+pub fn share_arrows(event: KeyEvent) {
+  match event.key {
+    "ArrowLeft" | "ArrowRight" => event.stop_propagation()
+    "ArrowUp" | "ArrowDown" => event.prevent_default()
+    else => {}
+  }
 }
 
 fn hush() {

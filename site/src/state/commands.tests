@@ -11,11 +11,31 @@ test "the arrows turn the angle and move the typing keys" {
   expect heard() == [523.3, 130.8]
 }
 
-test "an arrow on a slider moves only that slider" {
+test "→ on a slider moves only that slider" {
   tab = open_tab("/?angle=7/12&seeds=20")
   tab.press_in("Seeds", "right")
   tab.press_in("Angle", "right")
   expect tab.texts(css("#degrees, #seed-count")) == ["210.100°", "21"]
+}
+
+test "a slider keeps Home, End and ←" {
+  tab = open_tab("/?angle=7/12&seeds=20")
+  for (key, degrees, seeds) in [
+    ("end", "359.900°", "400"),
+    ("left", "359.800°", "399"),
+    ("home", "0.000°", "1"),
+  ] {
+    for slider in ["Angle", "Seeds"] { tab.press_in(slider, key) }
+    expect tab.texts(css("#degrees, #seed-count")) == [degrees, seeds]
+  }
+}
+
+test "the arrows run no command in the fraction field, or in the help" {
+  tab = open_tab("/?angle=7/12&seeds=20&scale=7")
+  tab.click(each("Fraction of a turn", "How it works"))
+  for key in ["up", "right", "escape"] { tab.press(key) }
+  tab.press_in("Seeds", "a")
+  expect tab.value("Fraction of a turn") == "7/12" and heard() == [261.6]
 }
 
 test "after a typed angle, ↑ moves the typing keys as far as they go, and leaves the angle" {

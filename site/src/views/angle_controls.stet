@@ -12,7 +12,7 @@ const slider_step = 100
 pub view AngleControls() {
   <section class="panel" aria-label="Angle between seeds">
     <header>
-      <h2>"Angle " <b id="degrees">{tuning.angle.degrees_text()}</b></h2>
+      <h2>"Angle " <b id="degrees" tabindex="-1">{tuning.angle.degrees_text()}</b></h2>
       <FractionField/>
     </header>
     <Slider/>
@@ -26,7 +26,6 @@ view Slider() {
       <Icon name={icons.minus}/>
     </button>
     <input
-      id="angle"
       type="range"
       aria-label="Angle"
       aria-valuetext={tuning.angle.degrees_text()}
@@ -34,7 +33,7 @@ view Slider() {
       max={ticks_per_turn - slider_step}
       step={slider_step}
       value={tuning.angle.ticks()}
-      on.keydown={commands.keep_arrows(event)}
+      on.keydown={commands.share_arrows(event)}
       on.input={tuning.set_angle(Angle.from_ticks(value))}
     />
     <button class="icon small ghost" aria-label="Widen the angle" on.click={tuning.widen()}>
@@ -85,10 +84,11 @@ view FractionField() {
     show_angle()
   }
 
-  // The typing keys can't play while this field has the focus.
+  // The typing keys can't play while this field has the focus, and a slider would keep ← and →. So
+  // the focus goes to the angle's figure, which takes no keys.
   fn submit() {
     apply()
-    if @mistake is none { Window.focus("angle") }
+    if @mistake is none { Window.focus("degrees") }
   }
 
   task follow_angle {

@@ -26,7 +26,7 @@ pub view SeedControls() {
       min="1"
       max={max_seeds}
       value={tuning.seed_count}
-      on.keydown={commands.keep_arrows(event)}
+      on.keydown={commands.share_arrows(event)}
       on.input={tuning.set_seed_count(value)}
     />
     <div class="marks">
