@@ -128,3 +128,21 @@ test "Escape also lets go of a key that's stuck down" {
   tab.press("escape")
   expect heard() == [261.6] and still_held() == []
 }
+
+test "hiding the tab stops the drone, a spiral and the drift, and showing it starts none of them" {
+  tab = open_tab("/")
+  tab.set_frame_rate(5)
+  buttons = ["Drone", "7 rising spirals", "Drift"]
+  tab.click("Piano")
+  for button in buttons { tab.click(button) }
+  wait(1s)
+  before = heard()
+  tab.hide()
+  expect still_held() == []
+  wait(5s)
+  tab.show()
+  wait(1s)
+  for button in buttons { expect tab.attribute(button, "aria-pressed") == "false" }
+  tab.press("a")
+  expect heard() == before + [261.6]
+}
