@@ -40,6 +40,8 @@ fn start_tone(note: Note, in_voice: Voice) -> Int {
 }
 
 pub fn hold(holder: Holder, note: Note) {
+  claim before Speaker.start(_, _, _) { last Window.is_visible() returned true }
+
   let_go(holder)
   id = start_tone(note, @voice)
   @held[holder] = Held { id, note }
@@ -70,6 +72,8 @@ pub fn choose_voice(chosen: Voice) {
 
 // The drone is the root, an octave down. An odd interval is much easier to hear against it.
 pub fn set_droning(is_on: Bool) {
+  claim before Speaker.start(_, _, _) { last Window.is_visible() returned true }
+
   if @drone_id is some(id) { Speaker.release(id) }
   @drone_id = if is_on { start_tone(Note { seed: 0, octave: -1 }, :organ) } else { none }
 }
