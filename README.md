@@ -11,6 +11,8 @@ A head has 1 to 400 seeds, and a turn has at most 360,000 parts. If your scale d
 
 ↑ and ↓ move the typing keys wherever the focus is, except in the fraction field and the help. A slider that you've clicked or tabbed to keeps ←, →, Home and End. Once Enter has accepted a typed angle, all the keys work as on a fresh page, where ← and → nudge it by 0.01°.
 
+Hiding the tab stops everything, as Escape does, and coming back starts nothing. If the page only loses the focus and stays in view, it lets go of the notes that you're holding, and the drone, the drift and a scale or spiral that it's playing carry on.
+
 ## The rules
 
 An angle is a pair of whole numbers, and so every pitch and gap is a whole number of parts of an octave. These rules are **proved** for every angle and seed count:
@@ -20,6 +22,7 @@ An angle is a pair of whole numbers, and so every pitch and gap is a whole numbe
 - **A two-step scale has exactly two sizes of gap.** No other kind of scale can be made. The search finds every seed count that gives one, and no other count (`scale.stet`).
 - **The typing keys are given only notes of the scale,** and every note of it can be brought onto the home row (`layout.stet`).
 - **A point on a seed finds a key of that seed's pitch,** whatever spokes run under it. Where seeds overlap, the one with the nearest center wins (`disc.stet`).
+- **No tone starts while the browser says that the tab is hidden** (`playing.stet`, `app.stet`).
 
 The proofs are about calls that return, and don't rule out a panic. The rest is **only tested**:
 
@@ -29,9 +32,10 @@ The proofs are about calls that return, and don't rule out a panic. The rest is 
 - that a spoke sounds its key off the seeds, that a petal sounds its note, and that bare ground is silent;
 - that a head never has more than three sizes of gap, and that a scale has a note for each of its seeds;
 - that ↑ and ↓ never change the angle or the seed count;
-- that notes stop when a gesture is interrupted or the tab is left.
+- that notes stop when a gesture is interrupted;
+- that hiding the tab releases every tone, and coming back starts none.
 
-No test listens to the sound itself. They only check that the synthesizer runs in Chromium without an error.
+No test listens to the sound itself. They only check that the synthesizer runs in Chromium without an error. Nor can a test take the focus from a page that stays in view.
 
 ## Working on it
 

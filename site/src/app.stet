@@ -32,6 +32,14 @@ task let_go_on_leaving {
   }
 }
 
+// What the page plays by itself carries on without the focus, but not out of view.
+task hush_when_hidden {
+  loop {
+    await Window.wait_for(["visibilitychange"])
+    if not Window.is_visible() { commands.hush() }
+  }
+}
+
 // A release is heard here, because what was pressed may no longer be drawn by then.
 view Page() {
   <div

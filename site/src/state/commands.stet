@@ -38,7 +38,7 @@ pub fn share_arrows(event: KeyEvent) {
   }
 }
 
-fn hush() {
+pub fn hush() {
   autoplay.stop()
   drift.stop()
   playing.set_droning(false)

@@ -32,8 +32,9 @@ pub fn is_lit(seed: Int) -> Bool { @pitches.has(tuning.angle.pitch(seed)) }
 
 pub fn is_held(note: Note) -> Bool { @notes.has(note) }
 
-// Returns the tone's id.
-fn start_tone(note: Note, in_voice: Voice) -> Int {
+// Returns the tone's id, or none if the tab is hidden.
+fn start_tone(note: Note, in_voice: Voice) -> Int? {
+  if not Window.is_visible() { return none }
   @tone_count += 1
   Speaker.start(@tone_count, note.hertz(tuning.angle), in_voice)
   @tone_count
@@ -43,7 +44,7 @@ pub fn hold(holder: Holder, note: Note) {
   claim before Speaker.start(_, _, _) { last Window.is_visible() returned true }
 
   let_go(holder)
-  id = start_tone(note, @voice)
+  id = start_tone(note, @voice) else return
   @held[holder] = Held { id, note }
   @last_played = note
 }
