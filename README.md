@@ -9,6 +9,8 @@ A seed head that you can play, for anyone who's curious about the notes between 
 
 A head has 1 to 400 seeds, and a turn has at most 360,000 parts. If your scale disappears as you turn the angle or remove seeds, the one nearest in size stands in for it. The typing keys go by position, and are labeled as on a US keyboard.
 
+Seeds of one pitch are joined by a spoke. A press on a seed sounds that seed's key, and off the seeds, a spoke sounds its own. In a head of more than 24 keys, the spokes are faint until they're played, so that the seeds and their spirals stand out.
+
 ↑ and ↓ move the typing keys wherever the focus is, except in the fraction field and the help. A slider that you've clicked or tabbed to keeps ←, →, Home and End. Once Enter has accepted a typed angle, all the keys work as on a fresh page, where ← and → nudge it by 0.01°.
 
 Hiding the tab stops everything, as Escape does, and coming back starts nothing. If the page only loses the focus and stays in view, it lets go of the notes that you're holding, and the drone, the drift and a scale or spiral that it's playing carry on.

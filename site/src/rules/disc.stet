@@ -7,6 +7,9 @@ pub const radius = 296.0
 // The width of the line round each seed, half of which lies outside its radius.
 pub const outline_width = 1.5
 
+// Spokes that are any closer together would hide the spirals in a thicket, so they're drawn faint.
+const most_bold_spokes = 24
+
 pub type Disc {
   // Every seed gets the same area, as in a real sunflower. This is the radius of a circle that
   // size.
@@ -23,9 +26,13 @@ pub fn Disc.new(head: Head) -> Disc {
     Point.polar(head.angle.turns_to(seed), spacing * (F64(seed) + 0.5).sqrt())
   })
 
-  // Seeds shrink to make room for spokes, which would otherwise run under the seeds of other keys.
-  seed_radius = (if head.has_merged_seeds() { 0.52 } else { 0.76 }) * spacing
+  // Seeds shrink to show the spokes that they're on.
+  seed_radius = (if has_bold_spokes(head) { 0.52 } else { 0.76 }) * spacing
   Disc { spacing, seed_radius, places, head }
+}
+
+pub fn has_bold_spokes(head: Head) -> Bool {
+  head.has_merged_seeds() and head.keys.size <= most_bold_spokes
 }
 
 // The point is on this seed as it's drawn, and nearer to its center than to any other's.

@@ -5,6 +5,8 @@
   stroke-linecap: round;
 }
 
+.faint { stroke: #4a3212 }
+
 .seed { stroke: var(--soil) }
 .in-scale { fill: var(--gold) }
 

@@ -19,15 +19,18 @@ pub view Seeds() {
 view Spoke(spoke: Key) {
   live inner = tuning.disc.places[spoke.first_seed]
   live outer = tuning.disc.places[spoke.last_seed]
+  live is_lit = playing.is_lit(spoke.first_seed)
+  live is_faint = not (disc.has_bold_spokes(tuning.head) or @is_lit)
 
   <line
     class="spoke"
-    class.lit={playing.is_lit(spoke.first_seed)}
+    class.faint={@is_faint}
+    class.lit={@is_lit}
     x1={@inner.x}
     y1={@inner.y}
     x2={@outer.x}
     y2={@outer.y}
-    stroke-width={tuning.disc.seed_radius}
+    stroke-width={(if @is_faint { 0.2 } else { 0.52 }) * tuning.disc.spacing}
   />
 }
 
