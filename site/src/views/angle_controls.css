@@ -13,6 +13,9 @@ form input {
   text-align: center;
 }
 
+/* The focus only rests here, and a box round it would look like a second field. */
+#degrees { outline: none }
+
 /* Advice takes the story's place, so that nothing moves out from under a click when it appears. */
 .panel { position: relative }
 .panel:has([role="alert"]) #story { visibility: hidden }
