@@ -14,6 +14,21 @@ test "the page fits a phone's width, and all of it fits a laptop's screen" {
   expect not tab.overflows_horizontally(css("html"))
 }
 
+test "a phone held sideways shows the whole flower at once, and nothing overlaps" {
+  tab = open_tab("/")
+  for (width, height) in [(844, 390), (844, 320), (568, 320), (667, 375), (932, 430), (800, 513)] {
+    tab.resize(width, height)
+    box = tab.bounding_box(flower())
+    expect box.y >= 0.0 and box.y + box.height <= F64(height)
+    expect not tab.overflows_horizontally(css("html, .panel"))
+
+    // A press is only placed rightly if the picture fills its element.
+    expect box.width == box.height and box.height > 0.65 * F64(height)
+    parts = tab.bounding_boxes(css(".flower, .masthead > *, .stage > footer > *, .panel"))
+    for i, part in parts { expect not parts[..i].any(other => other.overlaps(part)) }
+  }
+}
+
 // The other tests replace the Speaker. These two use the real one, and fail if Web Audio throws.
 test "the synthesizer plays, bends and cuts short more tones than it lets ring" {
   set_time_limit(120s)
