@@ -123,3 +123,25 @@ main {
   .masthead .ghost { padding-inline: 0.5rem }
   main { grid-template-columns: minmax(0, 1fr) }
 }
+
+/* On a phone held sideways, the flower stays at the left while all the rest scrolls beside it. */
+@media (min-width: 34rem) and (max-height: 32rem) {
+  .page {
+    display: grid;
+    grid-template-columns: min(100svh - 1rem, 100% - 20rem) minmax(0, 1fr);
+    gap: 0.25rem 1rem;
+    padding: 0.5rem 0.75rem;
+  }
+
+  main, .stage { display: contents }
+  .masthead, .stage > footer, .controls { grid-column: 2 }
+  .masthead h1 { font-size: 1.35rem }
+  .masthead .wide-only { display: none }
+
+  .page .stage > .flower {
+    position: sticky;
+    top: 0.5rem;
+    grid-area: 1 / 1 / span 3;
+    width: 100%;
+  }
+}

@@ -25,6 +25,6 @@ path {
   stroke-linejoin: round;
 }
 
-@media (max-width: 36rem) {
+@media (max-width: 36rem), (max-height: 32rem) {
   text { font-size: 32px }
 }
