@@ -30,7 +30,7 @@ The proofs are about calls that return, and don't rule out a panic. The rest is 
 
 - that the page shows those keys and scales, and asks for the right frequency when one is played;
 - reading a typed angle, putting it in its lowest terms, and finding the spirals;
-- where the seeds are drawn, and which point a finger is on;
+- where and how large the seeds are drawn, which point a finger is on, and how far that is from each seed;
 - that a spoke sounds its key off the seeds, that a petal sounds its note, and that bare ground is silent;
 - that a head never has more than three sizes of gap, and that a scale has a note for each of its seeds;
 - that ↑ and ↓ never change the angle or the seed count;
