@@ -1,5 +1,6 @@
 // The angle between one seed and the next. It's a fraction of whole numbers, so that two seeds
 // either have exactly the same pitch or they don't, and no rounding ever decides which.
+import ./factors { canceling_leaves_lowest_terms, is_in_lowest_terms }
 
 // The sliders and the dial move in ticks, which are thousandths of a degree.
 pub const ticks_per_degree = 1000
@@ -10,6 +11,7 @@ pub type Parts = Int where 1 <= it <= ticks_per_turn
 
 // A turn is cut into `parts` equal parts, and the angle is `share` of them.
 pub type Angle { pub readonly share: Int, pub readonly parts: Parts } where 0 <= share < parts
+  claim is_in_lowest_terms(@share, @parts)
 
 // Drops any whole turns, and puts what's left in its lowest terms.
 pub fn Angle.new(share: Int, parts: Parts) -> Angle {
@@ -17,6 +19,7 @@ pub fn Angle.new(share: Int, parts: Parts) -> Angle {
 
   within_turn = share.floor_mod(parts)
   common = within_turn.gcd(parts)
+  proof canceling_leaves_lowest_terms(within_turn, parts, common)
   Angle { share: within_turn / common, parts: parts / common }
 }
 
