@@ -1,6 +1,6 @@
 // The angle between one seed and the next. It's a fraction of whole numbers, so that two seeds
 // either have exactly the same pitch or they don't, and no rounding ever decides which.
-import ./factors { canceling_leaves_lowest_terms, is_in_lowest_terms }
+import ./factors { canceling_leaves_lowest_terms, fewer_make_no_whole, is_in_lowest_terms }
 
 // The sliders and the dial move in ticks, which are thousandths of a degree.
 pub const ticks_per_degree = 1000
@@ -30,6 +30,28 @@ pub fn Angle.pitch(self, seed: Int) -> Int {
   claim (seed * @share - result) % @parts == 0
 
   (seed * @share).floor_mod(@parts)
+}
+
+// The first seeds all have different pitches, until every part of the turn has one.
+pub proof fn early_pitches_differ(angle: Angle, earlier: Int, later: Int) {
+  require 0 <= earlier < later < angle.parts
+  claim angle.pitch(earlier) != angle.pitch(later)
+
+  fewer_make_no_whole(angle.share, angle.parts, later - earlier)
+  if angle.pitch(earlier) == angle.pitch(later) {
+    turns = later * angle.share / angle.parts - earlier * angle.share / angle.parts
+    division_is_unique((later - earlier) * angle.share, angle.parts, turns, 0)
+  }
+}
+
+// From then on, they repeat.
+pub proof fn pitches_repeat(angle: Angle, seed: Int) {
+  require 0 <= seed <= ticks_per_turn
+  claim angle.pitch(seed) == angle.pitch(seed % angle.parts)
+
+  early = seed % angle.parts
+  turns = seed / angle.parts * angle.share + early * angle.share / angle.parts
+  division_is_unique(seed * angle.share, angle.parts, turns, angle.pitch(early))
 }
 
 // The same direction as a share of a turn, for drawing and for sound.

@@ -28,3 +28,23 @@ proof fn factors_multiply(number: Int, first: Int, second: Int) {
     division_is_unique(number, first * second, number / first / second, 0)
   }
 }
+
+// It takes at least `bottom` of a fraction in its lowest terms to make a whole number.
+pub proof fn fewer_make_no_whole(top: Int, bottom: Int, count: Int) {
+  require top >= 0 and is_in_lowest_terms(top, bottom) and 0 < count < bottom
+  claim count * top % bottom != 0
+  decreases count
+
+  // Suppose that they did. As in Euclid's algorithm, so would what's left when `bottom` is divided
+  // by `count`. And if nothing is left, the quotient is a common factor.
+  if count * top % bottom == 0 {
+    (wholes, quotient, left) = (count * top / bottom, bottom / count, bottom % count)
+    if left > 0 {
+      division_is_unique(left * top, bottom, top - quotient * wholes, 0)
+      fewer_make_no_whole(top, bottom, left)
+    } else {
+      division_is_unique(bottom, quotient, count, 0)
+      division_is_unique(top, quotient, wholes, 0)
+    }
+  }
+}

@@ -1,5 +1,5 @@
 // A seed head as a keyboard: its seeds merged into keys, and the gaps between those.
-import ./angle { Angle }
+import ./angle { Angle, early_pitches_differ, pitches_repeat }
 
 // Beyond this, a seed is too small to aim at.
 pub const max_seeds = 400
@@ -29,6 +29,9 @@ pub type Head {
       and 0 <= key.first_seed
       and key.last_seed < @seed_count
   }
+  // Each seed begins a key of its own, until every part of the turn has one.
+  claim @keys.size == min(@seed_count, @angle.parts)
+  claim every key in @keys { key.first_seed < @keys.size }
 
 spec fn holds(key: Key, angle: Angle, seed: Int) -> Bool {
   key.pitch == angle.pitch(seed) and key.first_seed <= seed <= key.last_seed
@@ -50,8 +53,13 @@ pub fn Head.add_seed(edit self) {
   pitch = @angle.pitch(seed)
   at = @keys.find_where(key => key.pitch >= pitch) else @keys.size
   if at < @keys.size and @keys[at].pitch == pitch {
+    prove seed >= @angle.parts by {
+      if seed < @angle.parts { early_pitches_differ(@angle, @keys[at].first_seed, seed) }
+    }
+
     @keys[at].last_seed = seed
   } else {
+    prove seed < @angle.parts by { pitches_repeat(@angle, seed) }
     @keys.insert(at, Key { pitch, first_seed: seed, last_seed: seed })
   }
 
