@@ -32,6 +32,9 @@ pub type Head {
   // Each seed begins a key of its own, until every part of the turn has one.
   claim @keys.size == min(@seed_count, @angle.parts)
   claim every key in @keys { key.first_seed < @keys.size }
+  claim every seed in 0..@keys.size {
+    any key in @keys { key.first_seed == seed }
+  }
 
 spec fn holds(key: Key, angle: Angle, seed: Int) -> Bool {
   key.pitch == angle.pitch(seed) and key.first_seed <= seed <= key.last_seed
@@ -104,4 +107,11 @@ pub proof fn same_seeds_same_gaps(a: Head, b: Head) {
   claim a.gaps() == b.gaps()
 
   same_members_sorted(a.keys.map(key => key.pitch), b.keys.map(key => key.pitch), (x, y) => x < y)
+}
+
+// Once every part of the turn has a seed, every gap is one part.
+pub proof fn full_head_is_even(head: Head) {
+  claim if head.seed_count >= head.angle.parts {
+    every gap in head.gaps() { gap == 1 }
+  }
 }

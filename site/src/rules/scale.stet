@@ -1,6 +1,6 @@
 // Two-step scales, and the search for the seed counts that give one.
-import ./angle { Angle }
-import ./head { Head, SeedCount, same_seeds_same_gaps }
+import ./angle { Angle, early_pitches_differ, pitches_repeat }
+import ./head { Head, SeedCount, full_head_is_even, max_seeds, same_seeds_same_gaps }
 import ./note { Note }
 
 // The page can only show or play a scale that's one of these, so these claims hold for all of them.
@@ -8,6 +8,8 @@ pub type Scale { pub readonly head: Head, pub readonly small: Int, pub readonly 
   claim 0 < @small < @large
   claim @head.gaps().has(@small) and @head.gaps().has(@large)
   claim every gap in @head.gaps() { gap == @small or gap == @large }
+  // No seeds have merged, so there's a note for each.
+  claim @head.keys.size == @head.seed_count
 
 spec fn has_two_sizes(gaps: [Int]) -> Bool {
   any one in gaps {
@@ -32,10 +34,25 @@ pub fn Scale.of(take head: Head) -> Scale? {
   claim if result is some(scale) { scale.head == head }
 
   (small, large) = try two_sizes(head.gaps())
+  proof full_head_is_even(head)
   Scale { head, small, large }
 }
 
 pub fn Scale.size(self) -> Int { @head.keys.size }
+
+// Whether a seed has one of the scale's pitches, even if it's further out than the scale's own.
+pub fn Scale.has_pitch_of(self, seed: Int) -> Bool {
+  require 0 <= seed < max_seeds
+  claim result == any key in @head.keys { key.pitch == @head.angle.pitch(seed) }
+
+  early = seed % @head.angle.parts
+  proof pitches_repeat(@head.angle, seed)
+  prove every key in @head.keys { early < @size() or key.pitch != @head.angle.pitch(early) } by {
+    if early >= @size() { early_pitches_differ(@head.angle, key.first_seed, early) }
+  }
+
+  early < @size()
+}
 
 // A degree counts the scale's notes up from middle C, and carries on into the other octaves.
 pub fn Scale.note(self, degree: Int) -> Note {
@@ -79,6 +96,14 @@ spec fn is_judged_rightly(head: Head, counts: [SeedCount], angle: Angle, limit: 
 pub fn two_step_counts(angle: Angle, limit: SeedCount) -> List<SeedCount> {
   claim every count in result { count <= limit }
   claim every head: Head { is_judged_rightly(head, result, angle, limit) }
+  claim every i in 1..result.size { result[i - 1] < result[i] }
+
+  // The page calls a count a number of notes.
+  claim every head: Head {
+    if head.angle == angle and result.has(head.seed_count) { head.keys.size == head.seed_count }
+  } by {
+    full_head_is_even(head)
+  }
 
   var counts = List<SeedCount>()
   var growing = Head(angle, 1)

@@ -31,8 +31,7 @@ pub live scale_size: SeedCount? = @two_step_counts
 // The scale is made of the head's innermost seeds.
 pub live scale: Scale? = if @scale_size is some(size) { Scale.of(Head(@angle, size)) } else { none }
 
-// The pitches repeat once every part of the turn has a seed.
-pub fn is_in_scale(seed: Int) -> Bool { seed % @angle.parts < (@scale?.size() else 0) }
+pub fn is_in_scale(seed: Int) -> Bool { @scale?.has_pitch_of(seed) else false }
 
 pub fn set_angle(to: Angle) { @angle = to }
 

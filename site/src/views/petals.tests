@@ -1,4 +1,4 @@
-import test_tabs { css }
+import test_tabs { css, open_tab }
 import ../listening { Silent, open_head, press_flower, still_held }
 import ../sound/speaker { Speaker }
 
@@ -22,4 +22,23 @@ test "the rim shows a major scale's two small steps, below G and below C" {
   // A circle's dashes start at three o'clock, so these start at six and at eleven.
   expect tab.count(css(`.arc.step-small[transform="rotate(90)"]`)) == 1
   expect tab.count(css(`.arc.step-small[transform="rotate(240)"]`)) == 1
+}
+
+test "the petals point at the scale's notes, and just the seeds of those pitches are gold" {
+  tab = open_tab("/?angle=7/12&seeds=15&scale=5")
+  for degrees in [0, 60, 120, 210, 270] {
+    expect tab.count(css(".petal[transform='rotate({degrees})']")) == 1
+  }
+
+  // The seeds are drawn in order, after the last spoke.
+  gold = List
+    .filled_by(15, seed => seed)
+    .filter(seed => tab.count(css(".spoke{" + .seed".repeat(seed + 1)}.in-scale")) == 1)
+  expect gold == [0, 1, 2, 3, 4, 12, 13, 14]
+}
+
+test "a large scale has as many notes, petals and gold seeds as its button says" {
+  tab = open_tab("/?angle=1/400&seeds=400&scale=399")
+  expect tab.texts(css("#scale-size, .counts [aria-pressed=true]")) == ["399 notes", "399"]
+  expect tab.count(css(".petal")) == 399 and tab.count(css(".seed.in-scale")) == 399
 }
