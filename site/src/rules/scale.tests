@@ -48,3 +48,15 @@ test "a two-step scale has a note for each seed" (share: u8, parts: FewParts) {
   angle = Angle(share, parts)
   for count in two_step_counts(angle, 20) { expect Scale.of(Head(angle, count))?.size() == count }
 }
+
+test nearest_count {
+  [2, 3, 5, 7], 20, 7   => 7
+  [2, 3, 5, 7], 20, 6   => 5
+  [7, 5, 3, 2], 20, 6   => 5
+  [2, 3, 5, 8], 20, 7   => 8
+  [2, 3, 5, 8], 7, 7    => 5
+  [2, 3, 5, 7], 20, 1   => 2
+  [2, 3, 5, 7], 20, 400 => 7
+  [2, 3, 5, 7], 1, 7    => none
+  [], 400, 7            => none
+}

@@ -24,9 +24,7 @@ pub live families = spirals.families(@head)
 
 pub live two_step_counts = scales.two_step_counts(@angle, max_seeds)
 
-pub live scale_size: SeedCount? = @two_step_counts
-  .filter(count => count <= @seed_count)
-  .min_by(count => (count - @wanted_size).abs())
+pub live scale_size: SeedCount? = scales.nearest_count(@two_step_counts, @seed_count, @wanted_size)
 
 // The scale is made of the head's innermost seeds.
 pub live scale: Scale? = if @scale_size is some(size) { Scale.of(Head(@angle, size)) } else { none }

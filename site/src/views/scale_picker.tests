@@ -29,6 +29,20 @@ test "the nearest scale stands in while the picked one is out of reach" {
   expect chosen(tab) == ["5"]
 }
 
+test "of two stand-ins that are equally near, the smaller is chosen" {
+  tab = open_tab("/?angle=1/12&seeds=20")
+  tab.click("Scale of 6 notes")
+  tab.type("Angle", "210000")
+  expect chosen(tab) == ["5"] and tab.texts(css("#scale-size")) == ["5 notes"]
+}
+
+test "a nearer scale doesn't stand in until the head has enough seeds for it" {
+  tab = open_tab("/?angle=377/987&seeds=12&scale=12")
+  expect chosen(tab) == ["8"]
+  tab.type("Seeds", "13")
+  expect chosen(tab) == ["13"]
+}
+
 test "picking a scale grows the seeds that it needs" {
   tab = open_head("7/12", 1)
   expect tab.is_visible("One seed isn't a scale yet. Pick a count to grow more.")
