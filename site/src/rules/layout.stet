@@ -45,10 +45,31 @@ pub data Layout { scale: Scale, shift: Int }
 // If the scale fits in a row, the rows are an octave apart. Otherwise each goes on from the last.
 fn Layout.degrees_per_row(self) -> Int { min(@scale.size(), columns) }
 
+// The next two go by README.md, and on purpose share no constant or helper with the code.
+
+// How many notes of the scale a typing key is above middle C.
+spec fn steps_up(layout: Layout, place: Place) -> Int {
+  size = layout.scale.head.keys.size
+  (layout.shift + place.row - 1) * (if size <= 10 { size } else { 10 }) + place.column
+}
+
+// How far a note sounds above middle C, in parts of an octave.
+spec fn height(scale: Scale, note: Note) -> Int {
+  note.octave * scale.head.angle.parts + scale.head.angle.pitch(note.seed)
+}
+
 pub fn Layout.note_at(self, place: Place) -> Note? {
   // A typing key never plays anything but a note of the scale.
   claim if result is some(note) {
     any key in @scale.head.keys { key.first_seed == note.seed }
+  }
+
+  // It's just so many notes up, and is blank only if that's four octaves or more.
+  spec keys = @scale.head.keys
+  claim (result is none) == (steps_up(self, place) >= 4 * keys.size)
+  claim if result is some(note) {
+    index = steps_up(self, place) - note.octave * keys.size
+    0 <= index < keys.size and note.seed == keys[index].first_seed
   }
 
   played = @scale.note((place.row - home_row + @shift) * @degrees_per_row() + place.column)
@@ -67,4 +88,25 @@ pub proof fn every_note_can_be_typed(scale: Scale, degree: Int, layout: Layout, 
   require place.row == home_row and place.column == degree % columns
   claim layout.can_shift_by(0)
   claim layout.note_at(place) == Note { seed: scale.head.keys[degree].first_seed }
+}
+
+// Along a row, each key is higher than the one on its left, and no note of the scale lies between.
+pub proof fn a_row_climbs_the_scale(layout: Layout, left: Place, right: Place) {
+  require right.row == left.row and right.column == left.column + 1
+  claim if layout.note_at(right) is some(high) {
+    layout.note_at(left) is some(low) and is_next_above(layout.scale, low, high)
+  }
+}
+
+spec fn is_next_above(scale: Scale, low: Note, high: Note) -> Bool {
+  any i, key in scale.head.keys {
+    key.first_seed == low.seed and height(scale, high) - height(scale, low) == scale.head.gaps()[i]
+  }
+}
+
+// However far the keys have been moved, A plays, and no key is out of hearing.
+pub proof fn keys_stay_in_hearing(layout: Layout, place: Place) {
+  require layout.can_shift_by(0)
+  claim if place.row == 1 and place.column == 0 { layout.note_at(place) is not none }
+  claim if layout.note_at(place) is some(note) { -2 <= note.octave <= 3 }
 }
