@@ -42,6 +42,7 @@ fn start_tone(note: Note, in_voice: Voice) -> Int? {
 
 pub fn hold(holder: Holder, note: Note) {
   claim before Speaker.start(_, _, _) { last Window.is_visible() returned true }
+  claim before Speaker.start(_, hertz, _) { identical(hertz, note.hertz(tuning.angle)) }
 
   let_go(holder)
   id = start_tone(note, @voice) else return
@@ -54,7 +55,9 @@ pub fn let_go(holder: Holder) {
 }
 
 pub fn let_go_of_all() {
-  for holder in @held.keys() { let_go(holder) }
+  claim every _, one in old @held { Speaker.release(one.id) called }
+
+  for _, one in replace(edit @held, Map()) { Speaker.release(one.id) }
 }
 
 // Plays a note for someone who has no way to hold it.
@@ -74,6 +77,8 @@ pub fn choose_voice(chosen: Voice) {
 // The drone is the root, an octave down. An odd interval is much easier to hear against it.
 pub fn set_droning(is_on: Bool) {
   claim before Speaker.start(_, _, _) { last Window.is_visible() returned true }
+  claim if old @drone_id is some(sounding) { Speaker.release(sounding) called }
+  claim if not is_on { Speaker.start never called }
 
   if @drone_id is some(id) { Speaker.release(id) }
   @drone_id = if is_on { start_tone(Note { seed: 0, octave: -1 }, :organ) } else { none }
