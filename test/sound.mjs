@@ -1,0 +1,47 @@
+#!/usr/bin/env node
+// Listens to the real synthesizer. The frequencies are worked out from middle C, at 261.626 Hz.
+import { test } from "node:test"
+import { fadeSeconds, openTab } from "./tab.mjs"
+
+// The home row is C, D, E, G and A, and then the same an octave up.
+const pentatonic = "angle=7/12&seeds=24&scale=5"
+
+for (const voice of ["Harp", "Chime", "Organ"]) {
+  test(`${voice} plays a note between the piano's keys, and stops once it's let go`, async t => {
+    const tab = await openTab(t, "angle=7/24&seeds=24&scale=3")
+    await tab.chooseVoice(voice)
+    await tab.key("keyDown", "S")
+    await tab.expectNotes([320.244])
+    await tab.key("keyUp", "S")
+    await tab.expectSilence(fadeSeconds[voice])
+  })
+}
+
+test("letting go of one note of a wide chord stops just that one", async t => {
+  const tab = await openTab(t, pentatonic)
+  await tab.chooseVoice("Organ")
+  for (const letter of "VGY") await tab.key("keyDown", letter)
+  await tab.expectNotes([195.998, 440, 1046.502])
+  await tab.key("keyUp", "V")
+  await tab.expectNotes([440, 1046.502])
+})
+
+test("a held note bends as the angle turns, and the drone stays where it is", async t => {
+  const tab = await openTab(t, pentatonic)
+  await tab.chooseVoice("Organ")
+  await tab.click("Drone")
+  await tab.key("keyDown", "G")
+  await tab.expectNotes([130.813, 440])
+  await tab.click("Quarter tones")
+  await tab.expectNotes([130.813, 479.823])
+})
+
+test("a flurry of notes leaves only twenty ringing, and those stop too", async t => {
+  const tab = await openTab(t, pentatonic)
+  await tab.click("Chime")
+  const letters = [..."ASDFG".repeat(8)]
+  await Promise.all(letters.flatMap(one => [tab.key("keyDown", one), tab.key("keyUp", one)]))
+  await tab.expectSound("at most twenty tones", 1, ({ peak, runningOscillators }) =>
+    peak > 0.001 && runningOscillators <= 20)
+  await tab.expectSilence(fadeSeconds.Chime)
+})
