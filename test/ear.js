@@ -1,6 +1,7 @@
 // Runs in the page before its own code, and listens to all that it sends to the loudspeaker.
 {
   let analyser = null
+  let startedOscillators = 0
   let runningOscillators = 0
 
   const connect = AudioNode.prototype.connect
@@ -15,6 +16,7 @@
 
   const start = OscillatorNode.prototype.start
   OscillatorNode.prototype.start = function (...when) {
+    startedOscillators += 1
     runningOscillators += 1
     this.addEventListener("ended", () => (runningOscillators -= 1))
     start.apply(this, when)
@@ -46,6 +48,6 @@
     const samples = new Float32Array(analyser.fftSize)
     analyser.getFloatTimeDomainData(samples)
     const peak = Math.max(...samples.map(Math.abs))
-    return { time, peak, partials: partials(), runningOscillators }
+    return { time, peak, partials: partials(), startedOscillators, runningOscillators }
   }
 }

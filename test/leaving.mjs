@@ -1,0 +1,111 @@
+#!/usr/bin/env node
+// Hides the page, or takes the focus from it, and listens to what it does meanwhile.
+import assert from "node:assert/strict"
+import { test } from "node:test"
+import { setTimeout as sleep } from "node:timers/promises"
+import { send } from "./chromium.mjs"
+import { fadeSeconds, openTab, until } from "./tab.mjs"
+
+// The home row is C, D, E, G and A, and the spoke at three o'clock is E♭.
+const pentatonic = "angle=7/12&seeds=28&scale=5"
+
+// These two return a function that comes back to the page.
+async function leaveForTab(tab) {
+  const { targetId } = await send("Target.createTarget", { url: "about:blank" })
+  await until("the page to be hidden", () => tab.run(() => document.hidden))
+  return async () => {
+    await send("Target.closeTarget", { targetId })
+    await tab.send("Page.bringToFront")
+    await until("the page to be shown", () => tab.run(() => !document.hidden))
+  }
+}
+
+// In headless Chromium, every window has the focus. A frame can take it, though, and the browser
+// then sends the page the blur that it would for another window.
+async function leaveForFrame(tab) {
+  await tab.run(() => {
+    const frame = document.documentElement.appendChild(document.createElement("iframe"))
+    frame.style = "position: fixed; top: 0; width: 1px; height: 1px"
+    frame.contentWindow.focus()
+  })
+
+  assert(await tab.run(() => frames[0].document.hasFocus() && !document.hidden))
+  return () => tab.run(() => {
+    window.focus()
+    document.querySelector("iframe").remove()
+  })
+}
+
+// Takes a point of the flower's picture, which is 1000 wide, to one of the window.
+function onFlower(tab, x, y) {
+  return tab.run((x, y) => {
+    const box = document.querySelector(".flower").getBoundingClientRect()
+    return { x: box.x + box.width * (0.5 + x / 1000), y: box.y + box.height * (0.5 + y / 1000) }
+  }, x, y)
+}
+
+const degrees = tab => tab.run(() => document.querySelector("#degrees").textContent)
+
+// The organ never fades while it's held, so only a release can silence these.
+async function holdDroneKeyAndSpoke(t) {
+  const tab = await openTab(t, pentatonic)
+  await tab.chooseVoice("Organ")
+  await tab.click("Drone")
+  await tab.key("keyDown", "G")
+  await tab.mouse("mousePressed", await onFlower(tab, 180, 0))
+  await tab.expectNotes([130.813, 311.127, 440])
+  return tab
+}
+
+test("a hidden tab stops all that was held, and can be played again on coming back", async t => {
+  const tab = await holdDroneKeyAndSpoke(t)
+  const comeBack = await leaveForTab(tab)
+  await tab.expectSilence(fadeSeconds.Organ)
+  await comeBack()
+  await tab.key("keyDown", "S")
+  await tab.expectNotes([293.665])
+})
+
+test("a hidden tab stops strumming a spiral, and coming back starts nothing", async t => {
+  const tab = await openTab(t, pentatonic)
+  await tab.click("7 rising spirals")
+  await tab.expectSound("a spiral", 3, ({ peak }) => peak > 0.001)
+  const comeBack = await leaveForTab(tab)
+  await tab.expectSilence(fadeSeconds.Harp)
+  await comeBack()
+  await sleep(1000)
+  await tab.expectSilence(0)
+})
+
+test("each time the page loses the focus, it lets go of what's held but the drone", async t => {
+  const tab = await holdDroneKeyAndSpoke(t)
+  const comeBack = await leaveForFrame(tab)
+  await tab.expectNotes([130.813])
+  await comeBack()
+
+  // The button could have come up unreported, so this is no longer a strum.
+  await tab.mouse("mouseMoved", await onFlower(tab, 0, 160))
+  await tab.key("keyDown", "S")
+  await tab.expectNotes([130.813, 293.665])
+  const comeBackAgain = await leaveForFrame(tab)
+  await tab.expectNotes([130.813])
+  await comeBackAgain()
+})
+
+// The scale is a long one, so that it lasts on a slow machine too.
+for (const [piece, query] of [
+  ["Scale", "angle=1/1000&seeds=200&scale=200"],
+  ["7 rising spirals", pentatonic],
+]) {
+  test(`"${piece}" and the drift carry on without the focus`, async t => {
+    const tab = await openTab(t, query)
+    await tab.click(piece)
+    await tab.click("Drift")
+    const comeBack = await leaveForFrame(tab)
+    const { startedOscillators } = await tab.run(() => listen())
+    await tab.expectSound("more notes", 10, now => now.startedOscillators >= startedOscillators + 3)
+    const before = await degrees(tab)
+    await until("the angle to drift", async () => (await degrees(tab)) !== before)
+    await comeBack()
+  })
+}
