@@ -17,8 +17,9 @@ test "the dial lands on simple fractions, and wraps round" {
   expect Angle.from_ticks(-90_000) == Angle(3, 4)
 }
 
-test "an angle reads back as the tick that it came from" (tick: Parts) {
-  expect Angle.from_ticks(tick).ticks() == tick % 360_000
+test "an angle reads back as the tick that it came from" {
+  set_time_limit(120s)
+  for tick in 0..=360_000 { expect Angle.from_ticks(tick).ticks() == tick % 360_000 }
 }
 
 test "an angle reads back from its own fraction" (share: u32, parts: Parts) {

@@ -34,3 +34,12 @@ test "each seed adds a key until every part has one" (share: u8, parts: FewParts
 test "a head's gaps never have more than three sizes" (share: u32, parts: Parts, count: FewSeeds) {
   expect Set.of(Head(Angle(share, parts), count).gaps()).size <= 3
 }
+
+test "a head has at most three sizes of gap all the way to 400 seeds" {
+  (share, parts) = each((377, 987), (389, 665), (69, 305), (1, 400), (119_999, 359_998))
+  var head = Head(Angle(share, parts), 1)
+  while head.seed_count < 400 {
+    head.add_seed()
+    expect Set.of(head.gaps()).size <= 3
+  }
+}

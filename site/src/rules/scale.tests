@@ -1,3 +1,5 @@
+import ./angle { Parts }
+
 type FewParts = Int where 1 <= it <= 200
 type FewSeeds = Int where 1 <= it <= 40
 
@@ -59,4 +61,10 @@ test nearest_count {
   [2, 3, 5, 7], 20, 400 => 7
   [2, 3, 5, 7], 1, 7    => none
   [], 400, 7            => none
+}
+
+// So if there are counts but no scale, the page is right to blame a head of one seed.
+test "two seeds are a scale at every angle but none and half a turn" (share: u32, parts: Parts) {
+  angle = Angle(share, parts)
+  expect two_step_counts(angle, 2).has(2) == (angle.parts > 2)
 }
