@@ -38,10 +38,6 @@ pub proof fn early_pitches_differ(angle: Angle, earlier: Int, later: Int) {
   claim angle.pitch(earlier) != angle.pitch(later)
 
   fewer_make_no_whole(angle.share, angle.parts, later - earlier)
-  if angle.pitch(earlier) == angle.pitch(later) {
-    turns = later * angle.share / angle.parts - earlier * angle.share / angle.parts
-    division_is_unique((later - earlier) * angle.share, angle.parts, turns, 0)
-  }
 }
 
 // From then on, they repeat.

@@ -14,19 +14,17 @@ pub proof fn canceling_leaves_lowest_terms(top: Int, bottom: Int, common: Int) {
   prove every factor in 2..=bottom / common {
     top / common % factor != 0 or bottom / common % factor != 0
   } by {
+    // `common * factor` would divide the top,
     factors_multiply(top, common, factor)
+
+    // and the bottom too.
     factors_multiply(bottom, common, factor)
-    prove common < common * factor <= bottom
   }
 }
 
 proof fn factors_multiply(number: Int, first: Int, second: Int) {
   require number >= 0 and first > 0 and second > 0 and number % first == 0
   claim if number / first % second == 0 { number % (first * second) == 0 }
-
-  if number / first % second == 0 {
-    division_is_unique(number, first * second, number / first / second, 0)
-  }
 }
 
 // It takes at least `bottom` of a fraction in its lowest terms to make a whole number.

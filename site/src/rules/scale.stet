@@ -101,14 +101,14 @@ pub fn two_step_counts(angle: Angle, limit: SeedCount) -> List<SeedCount> {
   // The page calls a count a number of notes.
   claim every head: Head {
     if head.angle == angle and result.has(head.seed_count) { head.keys.size == head.seed_count }
-  } by {
-    full_head_is_even(head)
   }
 
   var counts = List<SeedCount>()
   var growing = Head(angle, 1)
   while growing.seed_count < limit {
     invariant every count in counts { count <= growing.seed_count }
+
+    // Every count so far is listed just if it should be.
     invariant every head: Head { is_judged_rightly(head, counts, angle, growing.seed_count) }
 
     growing.add_seed()
