@@ -26,6 +26,17 @@ test "a stroke from one side of a seed to the other sounds only that seed" {
   expect heard() == [423.4]
 }
 
+test "a strum along a spiral sounds no spoke that it doesn't touch" {
+  // This goes slowly from seed 143 to seed 164. The spokes between them pass under the seeds.
+  tab = open_head("55/144", 233)
+  press_flower(tab, 216.4, -18.9)
+  for i in 1..=20 {
+    tab.point_at(flower(), 216.4 + 0.805 * F64(i), -18.9 + 1.455 * F64(i))
+  }
+
+  expect heard() == [308.1, 312.6]
+}
+
 test "a stroke along a spoke sounds its one key once" {
   tab = open_head("1/4", 100)
   press_flower(tab, -60.0, 0.0)
