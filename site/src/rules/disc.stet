@@ -35,12 +35,18 @@ pub fn has_bold_spokes(head: Head) -> Bool {
   head.has_merged_seeds() and head.keys.size <= most_bold_spokes
 }
 
+pub fn Disc.faint_spoke_width(self) -> F64 { 0.2 * @spacing }
+
+spec fn is_nearest(disc: Disc, seed: Int, point: Point) -> Bool {
+  every other in 0..disc.places.size {
+    other == seed or point.distance_to(disc.places[seed]) < point.distance_to(disc.places[other])
+  }
+}
+
 // The point is on this seed as it's drawn, and nearer to its center than to any other's.
 spec fn is_pressed(disc: Disc, seed: Int, point: Point) -> Bool {
-  distance = point.distance_to(disc.places[seed])
-  distance <= disc.seed_radius + outline_width / 2.0 and every other in 0..disc.places.size {
-    other == seed or distance < point.distance_to(disc.places[other])
-  }
+  point.distance_to(disc.places[seed]) <= disc.seed_radius + outline_width / 2.0
+    and is_nearest(disc, seed, point)
 }
 
 // Seeds are drawn over the spokes, so they come first. Off them, a key reaches a little past its
@@ -48,6 +54,15 @@ spec fn is_pressed(disc: Disc, seed: Int, point: Point) -> Bool {
 pub fn Disc.key_at(self, point: Point) -> Key? {
   claim every seed in 0..@places.size {
     if is_pressed(self, seed, point) { result?.pitch == @head.angle.pitch(seed) }
+  }
+
+  // In a crowded head, only a spoke that's really under the point beats the nearest seed.
+  claim if not has_bold_spokes(@head) and result is some(found) {
+    every seed in 0..@places.size {
+      if is_nearest(self, seed, point) and found.pitch != @head.angle.pitch(seed) {
+        @distance(found, point) <= @faint_spoke_width() / 2.0
+      }
+    }
   }
 
   if @seed_at(point) is some(pressed) { return @head.key_of(pressed) }

@@ -30,7 +30,9 @@ view Spoke(spoke: Key) {
     y1={@inner.y}
     x2={@outer.x}
     y2={@outer.y}
-    stroke-width={(if @is_faint { 0.2 } else { 0.52 }) * tuning.disc.spacing}
+    stroke-width={
+      if @is_faint { tuning.disc.faint_spoke_width() } else { 0.52 * tuning.disc.spacing }
+    }
   />
 }
 
