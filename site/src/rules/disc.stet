@@ -65,16 +65,20 @@ pub fn Disc.key_at(self, point: Point) -> Key? {
     }
   }
 
-  if @seed_at(point) is some(pressed) { return @head.key_of(pressed) }
-  nearest = try @head.keys.min_by(key => @distance(key, point))
-  if @distance(nearest, point) <= @spacing { nearest } else { none }
+  near_seed = @nearest_seed(point)
+  is_on_seed = point.distance_to(@places[near_seed]) <= @seed_radius + outline_width / 2.0
+  if is_on_seed { return @head.key_of(near_seed) }
+
+  // Faint spokes are so close together that any more reach would fill a spiral with their notes.
+  near_key = try @head.keys.min_by(key => @distance(key, point))
+  has_room = has_bold_spokes(@head) or near_key.pitch == @head.angle.pitch(near_seed)
+  reach = if has_room { @spacing } else { @faint_spoke_width() / 2.0 }
+  if @distance(near_key, point) <= reach { near_key } else { none }
 }
 
-fn Disc.seed_at(self, point: Point) -> Int? {
+fn Disc.nearest_seed(self, point: Point) -> Int {
   seeds = List.filled_by(@places.size, seed => seed)
-  nearest = try seeds.min_by(seed => point.distance_to(@places[seed]))
-  is_on_it = point.distance_to(@places[nearest]) <= @seed_radius + outline_width / 2.0
-  if is_on_it { nearest } else { none }
+  seeds.min_by(seed => point.distance_to(@places[seed])) else panic("a head has a seed")
 }
 
 fn Disc.distance(self, key: Key, point: Point) -> F64 {

@@ -27,6 +27,15 @@ test "a spoke is its own key except where it runs under another key's seed" {
   expect found.map(key => key.first_seed) == [7, 62, 7]
 }
 
+test "a bold spoke sounds from beside it, and a faint one only beside its own seeds" {
+  // Each point is 8 from the spoke at the top, and on no seed.
+  bold = Disc(Head(Angle(7, 24), 100))
+  faint = Disc(Head(Angle(7, 25), 100))
+  expect bold.key_at(Point { x: -8.0, y: -75.0 })?.pitch == 0
+  expect faint.key_at(Point { x: 8.0, y: -75.0 }) is none
+  expect faint.key_at(Point { x: 8.0, y: -163.0 })?.pitch == 0
+}
+
 test "every seed of a full sunflower can be hit" {
   disc = Disc(Head(Angle(377, 987), 400))
   for seed, place in disc.places { expect disc.key_at(place)?.first_seed == seed }
