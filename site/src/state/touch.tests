@@ -52,6 +52,14 @@ test "one quick stroke sounds every key that it crosses, in order" {
   expect heard() == [493.9, 261.6, 277.2] and still_held() == []
 }
 
+test "one quick stroke along a tight spiral sounds every seed" {
+  // This goes from seed 21 to seed 31, which are less than 2 apart from one to the next.
+  tab = open_head("1/400", 400)
+  press_flower(tab, 19.7, -60.7)
+  tab.point_at(flower(), 35.3, -69.4)
+  expect heard() == [270.9, 271.3, 271.8, 272.3, 272.7, 273.2, 273.7, 274.2, 274.6, 275.1, 275.6]
+}
+
 test "the pointer plays nothing once its button is up" {
   tab = open_head("1/4", 100)
   press_flower(tab, -200.0, 0.0)
