@@ -1,20 +1,13 @@
 // What each finger, or the mouse, is doing on the flower.
-import ../rules/corolla
 import ../rules/dial { Twist }
 import ../rules/note { Note }
 import ../rules/point { Point }
+import ../rules/stroke { Spot }
 import ./playing
 import ./tuning
 
-// A quick stroke jumps over several seeds between two events, so its path is felt along in steps
-// that are shorter than the smallest seed.
-const stroke_step = 5.0
-
-// `seed` stands for the key that the finger is on.
-data Strum { at: Point, seed: Int? }
-
 // Where a gesture begins decides which kind it is.
-type Gesture = strum(Strum) | twist(Twist)
+type Gesture = strum(Spot) | twist(Twist)
 
 var gestures = Map<Int, Gesture>()
 
@@ -22,14 +15,18 @@ pub fn press(pointer: Int, at: Point) {
   if dial.is_on_dial(at) {
     @gestures[pointer] = :twist(Twist { direction: at.direction() })
   } else {
-    @gestures[pointer] = :strum(reach(pointer, Strum { at, seed: none }, at))
+    spot = stroke.spot_at(tuning.disc, tuning.scale, at)
+    @gestures[pointer] = :strum(play_through(pointer, Spot { at, seed: none }, [spot]))
   }
 }
 
 pub fn move(pointer: Int, to: Point) {
   gesture = @gestures.get(pointer) else return
   @gestures[pointer] = match gesture {
-    :strum(strum) => :strum(stroke(pointer, strum, to))
+    :strum(from) => {
+      spots = stroke.spots_along(tuning.disc, tuning.scale, from, to)
+      :strum(play_through(pointer, from, spots))
+    }
     :twist(twist) => :twist(turn(twist, to))
   }
 }
@@ -49,24 +46,17 @@ fn turn(take twist: Twist, to: Point) -> Twist {
   twist
 }
 
-fn stroke(pointer: Int, from: Strum, to: Point) -> Strum {
-  var strum = from
-  for point in from.at.path_to(to, stroke_step) { strum = reach(pointer, strum, point) }
-  strum
-}
+// A key sounds once as the finger comes onto it, however many seeds it has. Returns the last spot.
+fn play_through(pointer: Int, from: Spot, spots: [Spot]) -> Spot {
+  var last = from
+  for spot in spots {
+    if spot.seed != last.seed {
+      playing.let_go(:pointer(pointer))
+      if spot.seed is some(seed) { playing.hold(:pointer(pointer), Note { seed }) }
+    }
 
-// A key sounds once as the finger comes onto it, however many seeds it has.
-fn reach(pointer: Int, strum: Strum, at: Point) -> Strum {
-  seed = seed_at(at)
-  if seed != strum.seed {
-    playing.let_go(:pointer(pointer))
-    if seed is some(struck) { playing.hold(:pointer(pointer), Note { seed: struck }) }
+    last = spot
   }
 
-  Strum { at, seed }
-}
-
-fn seed_at(point: Point) -> Int? {
-  if tuning.disc.key_at(point) is some(key) { return key.first_seed }
-  corolla.petal_at(try tuning.scale, point)?.first_seed
+  last
 }
