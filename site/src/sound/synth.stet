@@ -2,12 +2,12 @@
 import browser
 import ./room
 import ./speaker { Speaker, Voice }
-import ./tone { Tone }
+import ./tone { Tone, Waves }
 
 // A long strum would otherwise pile up more tones than a phone can play.
 const most_ringing = 20
 
-data Output { context: AudioContext, room: GainNode }
+data Output { context: AudioContext, room: GainNode, waves: Waves }
 
 // A browser allows sound only after a click or a key press, so this is made for the first tone.
 var output: Output? = none
@@ -26,12 +26,12 @@ pub Synth is Speaker {
 fn start_tone(id: Int, hertz: F64, voice: Voice) {
   if @output is none and window.supports("AudioContext") {
     context = AudioContext()
-    @output = Output { context, room: room.build(context) }
+    @output = Output { context, room: room.build(context), waves: Waves(context) }
   }
 
   ready = @output else return
   wake(ready.context)
-  @held[id] = Tone.start(ready.room, hertz, voice)
+  @held[id] = Tone.start(ready.room, ready.waves, hertz, voice)
 }
 
 fn retune_tone(id: Int, hertz: F64) {

@@ -61,11 +61,19 @@ pub type Tone {
   release_time: F64,
 }
 
-pub fn Tone.start(output: AudioNode, hertz: F64, voice: Voice) -> Tone {
+// A wave is slow to build, and a strum may start hundreds of tones, so they share these.
+pub type Waves { by_voice: List<PeriodicWave> }
+
+pub fn Waves.new(context: BaseAudioContext) -> Waves {
+  by_voice = Voice.all.map(voice => PeriodicWave(context, imag: [0.0] + timbre_of(voice).harmonics))
+  Waves { by_voice }
+}
+
+pub fn Tone.start(output: AudioNode, waves: Waves, hertz: F64, voice: Voice) -> Tone {
   context = output.context
   now = context.current_time
   timbre = timbre_of(voice)
-  wave = PeriodicWave(context, imag: [0.0] + timbre.harmonics)
+  wave = waves.by_voice[Int(voice)]
   oscillator = OscillatorNode(context, frequency: hertz, periodic_wave: wave)
 
   // A tone dulls as it dies, as a string's does.
