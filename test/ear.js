@@ -3,6 +3,16 @@
   let analyser = null
   let startedOscillators = 0
   let runningOscillators = 0
+  let loudest = 0
+
+  function recentPeak() {
+    if (!analyser) return 0
+    const samples = new Float32Array(analyser.fftSize)
+    analyser.getFloatTimeDomainData(samples)
+    return Math.max(...samples.map(Math.abs))
+  }
+
+  setInterval(() => (loudest = Math.max(loudest, recentPeak())), 100)
 
   const connect = AudioNode.prototype.connect
   AudioNode.prototype.connect = function (target, ...rest) {
@@ -42,12 +52,12 @@
 
   // Describes the last three quarters of a second, or returns null if nothing has been played.
   // `time` is in seconds on the sound's own clock, which a busy machine slows with the sound.
+  // `loudest` is the highest peak since the page opened.
   window.listen = () => {
     if (!analyser) return null
     const time = analyser.context.currentTime
-    const samples = new Float32Array(analyser.fftSize)
-    analyser.getFloatTimeDomainData(samples)
-    const peak = Math.max(...samples.map(Math.abs))
-    return { time, peak, partials: partials(), startedOscillators, runningOscillators }
+    const peak = recentPeak()
+    loudest = Math.max(loudest, peak)
+    return { time, peak, loudest, partials: partials(), startedOscillators, runningOscillators }
   }
 }

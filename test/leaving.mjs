@@ -36,14 +36,6 @@ async function leaveForFrame(tab) {
   })
 }
 
-// Takes a point of the flower's picture, which is 1000 wide, to one of the window.
-function onFlower(tab, x, y) {
-  return tab.run((x, y) => {
-    const box = document.querySelector(".flower").getBoundingClientRect()
-    return { x: box.x + box.width * (0.5 + x / 1000), y: box.y + box.height * (0.5 + y / 1000) }
-  }, x, y)
-}
-
 const degrees = tab => tab.run(() => document.querySelector("#degrees").textContent)
 
 // The organ never fades while it's held, so only a release can silence these.
@@ -52,7 +44,7 @@ async function holdDroneKeyAndSpoke(t) {
   await tab.chooseVoice("Organ")
   await tab.click("Drone")
   await tab.key("keyDown", "G")
-  await tab.mouse("mousePressed", await onFlower(tab, 180, 0))
+  await tab.mouse("mousePressed", await tab.onFlower(180, 0))
   await tab.expectNotes([130.813, 311.127, 440])
   return tab
 }
@@ -84,7 +76,7 @@ test("each time the page loses the focus, it lets go of what's held but the dron
   await comeBack()
 
   // The button could have come up unreported, so this is no longer a strum.
-  await tab.mouse("mouseMoved", await onFlower(tab, 0, 160))
+  await tab.mouse("mouseMoved", await tab.onFlower(0, 160))
   await tab.key("keyDown", "S")
   await tab.expectNotes([130.813, 293.665])
   const comeBackAgain = await leaveForFrame(tab)

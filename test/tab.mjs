@@ -54,6 +54,18 @@ class Tab {
     return this.send("Input.dispatchMouseEvent", { type, ...point, button: "left", clickCount: 1 })
   }
 
+  finger(type, ...touchPoints) {
+    return this.send("Input.dispatchTouchEvent", { type, touchPoints })
+  }
+
+  // Takes a point of the flower's picture, which is 1000 wide, to one of the window.
+  onFlower(x, y) {
+    return this.run((x, y) => {
+      const box = document.querySelector(".flower").getBoundingClientRect()
+      return { x: box.x + box.width * (0.5 + x / 1000), y: box.y + box.height * (0.5 + y / 1000) }
+    }, x, y)
+  }
+
   async click(label) {
     const middle = await this.run(label => {
       const box = [...document.querySelectorAll("button")]
