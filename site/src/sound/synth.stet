@@ -30,6 +30,7 @@ fn start_tone(id: Int, hertz: F64, voice: Voice) {
   }
 
   ready = @output else return
+  drop_unheard(ready.context)
   wake(ready.context)
   @held[id] = Tone.start(ready.room, ready.waves, hertz, voice)
 }
@@ -41,14 +42,18 @@ fn retune_tone(id: Int, hertz: F64) {
 fn release_tone(id: Int) {
   ready = @output else return
   tone = @held.swap_remove(id) else return
+  drop_unheard(ready.context)
   tone.release()
   @ringing.push(tone)
-
-  // On a touch screen, sound is only allowed once the first finger lifts. Keep just the last of the
-  // tones that were waiting for that, or they'd all sound at once.
-  limit = if ready.context.state == :running { most_ringing } else { 1 }
-  while @ringing.size > limit { @ringing.remove(0).cut() }
+  while @ringing.size > most_ringing { @ringing.remove(0).cut() }
   wake(ready.context)
+}
+
+// On a touch screen, sound is only allowed once the first finger lifts. The tones that were let go
+// before then are still waiting, and would all sound at once.
+fn drop_unheard(context: AudioContext) {
+  if context.state == :running { return }
+  for tone in replace(edit @ringing, []) { tone.cancel() }
 }
 
 action wake(context: AudioContext) {

@@ -103,6 +103,9 @@ pub fn Tone.release(self) { @fade(max(@now(), @started + shortest_hold), @releas
 // Ends the tone as fast as it can without a click.
 pub fn Tone.cut(self) { @fade(@now(), 0.01) }
 
+// Ends the tone with no fade, which would click if it were sounding.
+pub fn Tone.cancel(self) { @oscillator.stop(@now()) }
+
 fn Tone.fade(self, from: F64, time_constant: F64) {
   @damper.gain.cancel_scheduled_values(from)
   @damper.gain.set_target_at_time(0, from, time_constant)
