@@ -4,6 +4,7 @@
   let startedOscillators = 0
   let runningOscillators = 0
   let loudest = 0
+  let peakAtLastEnd = 0
 
   function recentPeak() {
     if (!analyser) return 0
@@ -28,7 +29,11 @@
   OscillatorNode.prototype.start = function (...when) {
     startedOscillators += 1
     runningOscillators += 1
-    this.addEventListener("ended", () => (runningOscillators -= 1))
+    this.addEventListener("ended", () => {
+      runningOscillators -= 1
+      peakAtLastEnd = recentPeak()
+    })
+
     start.apply(this, when)
   }
 
@@ -52,12 +57,14 @@
 
   // Describes the last three quarters of a second, or returns null if nothing has been played.
   // `time` is in seconds on the sound's own clock, which a busy machine slows with the sound.
-  // `loudest` is the highest peak since the page opened.
+  // `loudest` is the highest peak since the page opened, and `peakAtLastEnd` is the peak as it was
+  // when an oscillator last ended.
   window.listen = () => {
     if (!analyser) return null
     const time = analyser.context.currentTime
     const peak = recentPeak()
     loudest = Math.max(loudest, peak)
-    return { time, peak, loudest, partials: partials(), startedOscillators, runningOscillators }
+    const levels = { peak, loudest, peakAtLastEnd }
+    return { time, ...levels, partials: partials(), startedOscillators, runningOscillators }
   }
 }

@@ -1,5 +1,6 @@
 #!/usr/bin/env node
 // Listens to the real synthesizer. The frequencies are worked out from middle C, at 261.626 Hz.
+import assert from "node:assert/strict"
 import { test } from "node:test"
 import { fadeSeconds, openTab } from "./tab.mjs"
 
@@ -14,6 +15,10 @@ for (const voice of ["Harp", "Chime", "Organ"]) {
     await tab.expectNotes([320.244])
     await tab.key("keyUp", "S")
     await tab.expectSilence(fadeSeconds[voice])
+
+    // A tone that ends before it has faded clicks. The organ fades too fast for the ear to tell.
+    const { peakAtLastEnd } = await tab.run(() => listen())
+    assert(voice === "Organ" || peakAtLastEnd < 0.002, `It ended at a level of ${peakAtLastEnd}.`)
   })
 }
 
