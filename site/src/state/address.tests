@@ -16,6 +16,17 @@ test "the tuning lasts through a reload, and saving it leaves the focus alone" {
   expect shown(tab) == ["210.000°", "60", "7"]
 }
 
+test "seeds and a scale that are picked during a drift last through a reload" {
+  tab = open_tab("/")
+  tab.set_frame_rate(5)
+  tab.click("Drift")
+  tab.type("Seeds", "100")
+  tab.click("Scale of 5 notes")
+  wait(2s)
+  tab.reload()
+  expect shown(tab)[1..] == ["100", "5"]
+}
+
 test "a link that's copied straight after a change has that change" {
   tab = open_tab("/")
   tab.click("Orwell")
