@@ -42,3 +42,38 @@ test "a damaged link opens the sunflower" {
 test "a link can't choose a scale that has three step sizes" {
   expect shown(open_tab("/?angle=7/12&seeds=6&scale=6")) == ["210.000°", "6", "5"]
 }
+
+type Change = drift | preset | typed_angle | nudge | seeds | scale
+type Changes = List<Change> where it.size <= 4
+
+test "whatever the player sets, in any order, lasts through a reload" (changes: Changes) {
+  set_time_limit(120s)
+  tab = open_tab("/?seeds=40&scale=5")
+  tab.set_frame_rate(5)
+  for i, change in changes {
+    match change {
+      :drift => tab.click("Drift")
+      :preset => tab.click("Orwell")
+      :typed_angle => {
+        tab.type("Fraction of a turn", "18/31")
+        tab.press("enter")
+      }
+      :nudge => tab.click("Widen the angle")
+      :seeds => tab.type("Seeds", "{41 + i}")
+      :scale => tab.click("Scale of 3 notes")
+    }
+  }
+
+  wait(1s)
+  before = shown(tab)
+
+  // A drift has taken the angle on by less than half a degree since the last change.
+  leeway = if tab.attribute("Drift", "aria-pressed") == "true" { 0.5 } else { 0.0 }
+  tab.reload()
+  expect shown(tab)[1..] == before[1..]
+  expect 0.0 <= degrees(before[0]) - degrees(shown(tab)[0]) <= leeway
+}
+
+fn degrees(text: Str) -> F64 {
+  text.strip_suffix("°")?.to_float() else panic("it's an angle")
+}
