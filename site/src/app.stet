@@ -3,9 +3,12 @@
 import widgets/toasts
 import ./sound/speaker { Speaker }
 import ./sound/synth { Synth }
+import ./state/address
 import ./state/commands
+import ./state/drift
 import ./state/playing
 import ./state/touch
+import ./state/tuning
 import ./state/typing
 import ./views/angle_controls { AngleControls }
 import ./views/flower { Flower }
@@ -38,6 +41,17 @@ task hush_when_hidden {
     await Window.wait_for(["visibilitychange"])
     if not Window.is_visible() { commands.hush() }
   }
+}
+
+live still_angle = if drift.is_on { none } else { some(tuning.angle) }
+
+// Browsers limit how often the address may change, so this waits for a drag to pause. A drift never
+// pauses, so only its start and its end count as changes.
+task keep_in_address {
+  restart on @still_angle, tuning.seed_count, tuning.setting.scale_size
+
+  await sleep(300ms)
+  address.show(tuning.setting)
 }
 
 // A release is heard here, because what was pressed may no longer be drawn by then.

@@ -27,6 +27,15 @@ test "seeds and a scale that are picked during a drift last through a reload" {
   expect shown(tab)[1..] == ["100", "5"]
 }
 
+test "so does an angle that's set just before a drift" {
+  tab = open_tab("/")
+  tab.set_frame_rate(5)
+  for button in ["Piano", "Drift"] { tab.click(button) }
+  wait(1s)
+  tab.reload()
+  expect 210.0 <= degrees(shown(tab)[0]) < 210.1
+}
+
 test "a link that's copied straight after a change has that change" {
   tab = open_tab("/")
   tab.click("Orwell")

@@ -53,11 +53,3 @@ pub fn choose_scale(size: SeedCount) {
   @wanted_size = size
   @seed_count = max(@seed_count, size)
 }
-
-task keep_in_address {
-  restart on @setting
-
-  // Browsers limit how often the address may change, so wait for a drag to pause.
-  await sleep(300ms)
-  address.show(@setting)
-}
