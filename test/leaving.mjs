@@ -1,5 +1,5 @@
 #!/usr/bin/env node
-// Hides the page, or takes the focus from it, and listens to what it does meanwhile.
+// Hides the page, or takes the focus or the mouse from it, and listens to what it does meanwhile.
 import assert from "node:assert/strict"
 import { test } from "node:test"
 import { setTimeout as sleep } from "node:timers/promises"
@@ -101,3 +101,17 @@ for (const [piece, query] of [
     await comeBack()
   })
 }
+
+async function releaseOutsideWindow(tab) {
+  for (const type of ["mouseMoved", "mouseReleased"]) await tab.mouse(type, { x: -20, y: -20 })
+}
+
+test("a key that went blank under the mouse stops when that's let go outside the window", async t => {
+  const tab = await openTab(t, pentatonic)
+  await tab.chooseVoice("Organ")
+  await tab.mouse("mousePressed", await tab.onButton("Key 0: A"))
+  await tab.key("keyDown", "ArrowUp")
+  await tab.expectNotes([3520])
+  await releaseOutsideWindow(tab)
+  await tab.expectSilence(fadeSeconds.Organ)
+})

@@ -46,8 +46,10 @@ class Tab {
     return result.value
   }
 
-  key(type, letter) {
-    return this.send("Input.dispatchKeyEvent", { type, key: letter, code: `Key${letter}` })
+  // Takes a capital letter, or a name such as "ArrowUp".
+  key(type, key) {
+    const code = key.length === 1 ? `Key${key}` : key
+    return this.send("Input.dispatchKeyEvent", { type, key, code })
   }
 
   mouse(type, point) {
@@ -66,14 +68,17 @@ class Tab {
     }, x, y)
   }
 
-  async click(label) {
-    const middle = await this.run(label => {
+  onButton(label) {
+    return this.run(label => {
       const box = [...document.querySelectorAll("button")]
-        .find(button => button.textContent === label)
+        .find(button => (button.ariaLabel ?? button.textContent) === label)
         .getBoundingClientRect()
       return { x: box.x + box.width / 2, y: box.y + box.height / 2 }
     }, label)
+  }
 
+  async click(label) {
+    const middle = await this.onButton(label)
     await this.mouse("mousePressed", middle)
     await this.mouse("mouseReleased", middle)
   }
