@@ -115,3 +115,31 @@ test("a key that went blank under the mouse stops when that's let go outside the
   await releaseOutsideWindow(tab)
   await tab.expectSilence(fadeSeconds.Organ)
 })
+
+function setSeeds(tab, count) {
+  return tab.run(count => {
+    const slider = document.querySelector("input[aria-label=Seeds]")
+    slider.value = count
+    slider.dispatchEvent(new Event("input", { bubbles: true }))
+  }, count)
+}
+
+test("whatever the mouse holds stops outside the window, even if it's no longer drawn", async t => {
+  const tab = await openTab(t, pentatonic)
+  await tab.chooseVoice("Organ")
+  for (const [name, point] of [
+    ["a seed", await tab.onFlower(-185, 0)],
+    ["a spoke", await tab.onFlower(-135, 0)],
+    ["a petal", await tab.onFlower(-360, 0)],
+    ["a typing key", await tab.onButton("Key G: A")],
+  ]) {
+    await t.test(name, async () => {
+      await setSeeds(tab, 28)
+      await tab.mouse("mousePressed", point)
+      await setSeeds(tab, 1)
+      await tab.expectNotes([440])
+      await releaseOutsideWindow(tab)
+      await tab.expectSilence(fadeSeconds.Organ)
+    })
+  }
+})
