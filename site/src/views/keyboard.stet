@@ -26,7 +26,9 @@ pub view Keyboard() {
         </button>
       </div>
     </header>
-    <div class="board">
+    // These handlers have the board follow a pressed pointer out of the window. A cap can't, since
+    // it may go blank meanwhile.
+    <div class="board" on.pointerdown={} on.pointermove={}>
       for row in reverse 0..layout.rows.size {
         <div class="caps" style.--row={row}>
           for column in 0..layout.columns { <Cap place={Place { row, column }}/> }
@@ -49,7 +51,6 @@ view Cap(place: Place) {
       tabindex="-1"
       aria-label="Key {place.legend()}: {piano_key.label()}"
       on.pointerdown={if event.button == 0 { playing.hold(:pointer(event.id), note) }}
-      on.pointermove={}
       on.click={if event.click_count == 0 { playing.tap(note) }}
       on.contextmenu.prevent={}
     >
