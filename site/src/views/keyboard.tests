@@ -91,3 +91,11 @@ test "a key on the screen stops, even if it went blank under the pointer" {
   tab.press("a")
   expect heard() == [440.0] and still_held() == []
 }
+
+test "a spiral lights the typing key of a seed that has merged into it" {
+  // The third note is seed 15, which is on the same key as seed 3.
+  tab = open_pentatonic()
+  tab.click("7 rising spirals")
+  wait(350ms)
+  expect still_held() == [293.7] and tab.texts(css(".down .legend")) == ["S", "M"]
+}
