@@ -1,4 +1,4 @@
-import test_tabs { BrowserTab, css, wait }
+import test_tabs { BrowserTab, css, open_tab, wait }
 import ../listening { Silent, heard, open_head, still_held }
 import ../sound/speaker { Speaker }
 
@@ -98,4 +98,18 @@ test "a spiral lights the typing key of a seed that has merged into it" {
   tab.click("7 rising spirals")
   wait(350ms)
   expect still_held() == [293.7] and tab.texts(css(".down .legend")) == ["S", "M"]
+}
+
+// The rows from A up then have all of the scale, and each pitch has a label of its own.
+type FewParts = Int where 3 <= it <= 30
+
+test "the typing keys light just the pitch that's sounding" (share: u8, parts: FewParts) {
+  set_time_limit(120s)
+  tab = open_tab("/?angle={1 + Int(share) % (parts - 1)}/{parts}&seeds={2 * parts}&scale={parts}")
+  tab.click(css(".stage .choices > :last-child"))
+  for _ in 0..8 {
+    in_scale = if tab.count(css(".petal.lit")) > 0 { tab.texts(css("#readout strong")) } else { [] }
+    expect Set.of(tab.texts(css(".down .note"))) == Set.of(in_scale)
+    wait(140ms)
+  }
 }
