@@ -30,7 +30,10 @@ live pitches = @notes.map(note => tuning.angle.pitch(note.seed))
 // Seeds that share a pitch are one key, so they light up together.
 pub fn is_lit(seed: Int) -> Bool { @pitches.has(tuning.angle.pitch(seed)) }
 
-pub fn is_held(note: Note) -> Bool { @notes.has(note) }
+pub fn is_held(note: Note) -> Bool {
+  pitch = tuning.angle.pitch(note.seed)
+  @notes.any(other => other.octave == note.octave and tuning.angle.pitch(other.seed) == pitch)
+}
 
 // Returns the tone's id, or none if the tab is hidden.
 fn start_tone(note: Note, in_voice: Voice) -> Int? {
