@@ -1,4 +1,4 @@
-import test_tabs { BrowserTab, css, open_tab }
+import test_tabs { BrowserTab, css, open_tab, wait }
 import ../listening { open_head }
 
 with test_tabs
@@ -68,4 +68,19 @@ test "the chosen count is scrolled into view when there are hundreds" {
   expect tab.bounding_box("Scale of 150 notes").overlaps(row)
   tab.click("Mavila")
   expect tab.bounding_box("Scale of 7 notes").overlaps(row)
+}
+
+test "a stand-in is scrolled into view as seeds are removed" {
+  tab = open_tab("/?angle=1/400&scale=150")
+  tab.type("Seeds", "20")
+  expect tab.bounding_box("Scale of 20 notes").overlaps(tab.bounding_box(css(".counts")))
+}
+
+test "the counts can be scrolled during a drift" {
+  tab = open_tab("/?angle=1/400&scale=5")
+  tab.set_frame_rate(5)
+  tab.click("Drift")
+  tab.scroll_by(css(".counts"), 2000.0, 0.0)
+  wait(1s)
+  expect tab.bounding_box("Scale of 55 notes").overlaps(tab.bounding_box(css(".counts")))
 }
