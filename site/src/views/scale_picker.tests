@@ -84,3 +84,33 @@ test "the counts can be scrolled during a drift" {
   wait(1s)
   expect tab.bounding_box("Scale of 55 notes").overlaps(tab.bounding_box(css(".counts")))
 }
+
+type Change = few_seeds | many_seeds | angle | preset | drift
+
+test "the chosen count is in view after any change, whichever came before it" {
+  set_time_limit(120s)
+  tab = open_tab("/?angle=1/100&seeds=60&scale=50")
+  tab.set_frame_rate(5)
+  for change in [each(Change.all), each(Change.all)] {
+    match change {
+      :few_seeds => tab.type("Seeds", "20")
+      :many_seeds => tab.type("Seeds", "70")
+      :angle => tab.type("Angle", "179000")
+      :preset => tab.click("Quarter tones")
+      :drift => tab.click("Drift")
+    }
+
+    wait(500ms)
+    row = tab.bounding_box(css(".counts"))
+    expect tab.bounding_box(css(".counts [aria-pressed=true]")).overlaps(row)
+  }
+}
+
+test "a count that's clicked stays under the pointer, even if it grows the head" {
+  tab = open_tab("/?angle=1/100&seeds=22&scale=20")
+  for count in ["Scale of 22 notes", "Scale of 24 notes", "Scale of 16 notes"] {
+    before = tab.bounding_box(count)
+    tab.click(count)
+    expect tab.bounding_box(count).x == before.x
+  }
+}
