@@ -43,12 +43,10 @@ task hush_when_hidden {
   }
 }
 
-live still_angle = if drift.is_on { none } else { some(tuning.angle) }
-
 // Browsers limit how often the address may change, so this waits for a drag to pause. A drift never
 // pauses, so only its start and its end count as changes.
 task keep_in_address {
-  restart on @still_angle, tuning.seed_count, tuning.setting.scale_size
+  restart on drift.still_angle, tuning.seed_count, tuning.setting.scale_size
 
   await sleep(300ms)
   address.show(tuning.setting)

@@ -8,6 +8,9 @@ const turns_per_second = 0.04
 
 pub var is_on = false
 
+// A task can follow this in place of the angle, so that a drift doesn't restart it on every frame.
+pub live still_angle = if @is_on { none } else { some(tuning.angle) }
+
 pub fn toggle() { @is_on = not @is_on }
 
 pub fn stop() { @is_on = false }

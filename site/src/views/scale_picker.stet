@@ -1,8 +1,10 @@
 // Offers the two-step scales, and describes the one that's chosen.
+import ../rules/head { SeedCount }
 import ../rules/note { cents }
 import ../rules/scale { Scale }
 import ../state/tuning
 import ./ruler { Ruler }
+import ../state/drift
 
 const count_width = 40
 const counts_before_chosen = 6
@@ -32,10 +34,21 @@ pub view ScalePicker() {
 
 // An angle may have hundreds of these, so they scroll.
 view Counts() {
-  task show_chosen {
-    restart on tuning.angle
+  live chosen_index = tuning.two_step_counts.find_where(count => tuning.scale_size == count)
 
-    index = tuning.two_step_counts.find_where(count => tuning.scale_size == count) else return
+  // A count that's clicked is in view already, and shouldn't move out from under the pointer.
+  var was_clicked = false
+
+  fn choose(count: SeedCount) {
+    @was_clicked = tuning.scale_size != count
+    tuning.choose_scale(count)
+  }
+
+  task show_chosen {
+    restart on drift.still_angle, @chosen_index
+
+    if replace(edit @was_clicked, false) { return }
+    index = @chosen_index else return
     Window.scroll("counts", max(index - counts_before_chosen, 0) * count_width, 0)
   }
 
@@ -46,7 +59,7 @@ view Counts() {
         class.ungrown={count > tuning.seed_count}
         aria-label="Scale of {count} notes"
         aria-pressed={tuning.scale_size == count}
-        on.click={tuning.choose_scale(count)}
+        on.click={choose(count)}
       >
         {count}
       </button>
