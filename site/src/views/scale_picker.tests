@@ -91,7 +91,8 @@ test "the chosen count is in view after any change, whichever came before it" {
   set_time_limit(120s)
   tab = open_tab("/?angle=1/100&seeds=60&scale=50")
   tab.set_frame_rate(5)
-  for change in [each(Change.all), each(Change.all)] {
+  pairs = Change.all.flat_map(first => Change.all.flat_map(second => [first, second]))
+  for change in pairs {
     match change {
       :few_seeds => tab.type("Seeds", "20")
       :many_seeds => tab.type("Seeds", "70")
