@@ -101,6 +101,14 @@ test "a held ↑ or ↓ leaves a slider alone once the keys can go no further, o
   expect tab.is_disabled(if arrow == "up" { "Higher" } else { "Lower" })
 }
 
+test "the keyboard alone can play the piano's F, which is in none of its scales" {
+  tab = open_tab("/?angle=7/12&seeds=12&scale=7")
+  for key in ["d", "shift+right"] { tab.press(key) }
+  wait(1s)
+  expect heard() == [329.6, 349.2] and still_held() == []
+  expect tab.texts(css("#readout > *")) == ["F", "Seed 12 · 500.0¢ above C · 349.2 Hz"]
+}
+
 test "Escape stops everything" {
   tab = open_tab("/?seeds=20")
   for button in ["Drone", "Scale", "Drift"] { tab.click(button) }
