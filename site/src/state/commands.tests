@@ -109,6 +109,18 @@ test "the keyboard alone can play the piano's F, which is in none of its scales"
   expect tab.texts(css("#readout > *")) == ["F", "Seed 12 · 500.0¢ above C · 349.2 Hz"]
 }
 
+type Few = Int where 1 <= it <= 8
+
+test "Shift and an arrow go round every key of any head" (share: Few, parts: Few, seeds: Few) {
+  set_time_limit(120s)
+  tab = open_tab("/?angle={share % parts}/{parts}&seeds={seeds}")
+  pitches = Set.of(List.filled_by(seeds, seed => seed * share % parts)).keys().sorted()
+  rising = pitches.map(pitch => (261.6256 * (F64(pitch) / F64(parts)).exp2()).round_to(1))
+  for _ in 0..=rising.size { tab.press("shift+right") }
+  for _ in rising { tab.press("shift+left") }
+  expect heard() == rising + [261.6] + rising.reversed()
+}
+
 test "Escape stops everything" {
   tab = open_tab("/?seeds=20")
   for button in ["Drone", "Scale", "Drift"] { tab.click(button) }
