@@ -74,6 +74,15 @@ pub fn Head.key_of(self, seed: Int) -> Key? {
   @keys.first_where(key => key.pitch == pitch)
 }
 
+// These two give the next key round the head from a pitch.
+pub fn Head.key_above(self, pitch: Int) -> Key {
+  @keys.first_where(key => key.pitch > pitch) else @keys[0]
+}
+
+pub fn Head.key_below(self, pitch: Int) -> Key {
+  @keys.last_where(key => key.pitch < pitch) else @keys[@keys.size - 1]
+}
+
 pub fn Head.has_merged_seeds(self) -> Bool { @keys.size < @seed_count }
 
 // The gap from each key up to the next, in parts of an octave. The last one ends on the root, an

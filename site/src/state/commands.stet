@@ -1,18 +1,22 @@
 // The keys that don't play notes.
 import widgets/shortcuts { Command }
+import ../rules/head { Key }
+import ../rules/note { Note }
 import ./autoplay
 import ./drift
 import ./playing
 import ./tuning
 import ./typing
 
-pub type Action = narrow | widen | lower | higher | hush
+pub type Action = narrow | widen | lower | higher | key_below | key_above | hush
 
 pub live all: List<Command<Action>> = [
   Command { id: :narrow, label: "Narrow the angle", keys: "left" },
   Command { id: :widen, label: "Widen the angle", keys: "right" },
   Command { id: :lower, label: "Move the typing keys lower", keys: "down" },
   Command { id: :higher, label: "Move the typing keys higher", keys: "up" },
+  Command { id: :key_below, label: "Play the next seed counterclockwise", keys: "shift+left" },
+  Command { id: :key_above, label: "Play the next seed clockwise", keys: "shift+right" },
   Command { id: :hush, label: "Stop everything", keys: "escape" },
 ]
 
@@ -24,8 +28,16 @@ pub fn press(event: KeyEvent) {
     :widen => tuning.widen()
     :lower => typing.shift_by(-1)
     :higher => typing.shift_by(1)
+    :key_below => play_next(pitch => tuning.head.key_below(pitch))
+    :key_above => play_next(pitch => tuning.head.key_above(pitch))
     :hush => hush()
   }
+}
+
+// Goes on from the last note that was played, or starts at the root.
+fn play_next(key_after: fn(Int) -> Key) {
+  next = playing.latest.map(note => key_after(tuning.angle.pitch(note.seed)))
+  playing.tap(Note { seed: next?.first_seed else 0 })
 }
 
 // A slider calls this. It keeps ← and →, which then run no command, and gives up ↑ and ↓. Those
