@@ -21,6 +21,8 @@ pub type Disc {
   claim @places.size == @head.seed_count
 
 pub fn Disc.new(head: Head) -> Disc {
+  claim result.head == head
+
   spacing = radius / (F64(head.seed_count).sqrt() + 1.0)
   places = List.filled_by(head.seed_count, seed => {
     Point.polar(head.angle.turns_to(seed), spacing * (F64(seed) + 0.5).sqrt())
@@ -55,6 +57,9 @@ pub fn Disc.key_at(self, point: Point) -> Key? {
   claim every seed in 0..@places.size {
     if is_pressed(self, seed, point) { result?.pitch == @head.angle.pitch(seed) }
   }
+
+  // The page plays a key's first seed, so it isn't enough that its pitch is right.
+  claim if result is some(found) { @head.angle.pitch(found.first_seed) == found.pitch }
 
   // In a crowded head, only a spoke that's really under the point beats the nearest seed.
   claim if not has_bold_spokes(@head) and result is some(found) {

@@ -26,6 +26,13 @@ pub data PianoKey { name: Text, cents_off: Int }
 pub fn Note.nearest_piano_key(self, angle: Angle) -> PianoKey {
   claim -50 < result.cents_off <= 50
 
+  // The name and the cents add up to the note's pitch, to within half a cent.
+  claim any step in 0..=12 {
+    named = (100 * step + result.cents_off) * angle.parts
+    result.name == piano_names[step % 12]
+      and 2 * (named - 1200 * angle.pitch(@seed)).abs() <= angle.parts
+  }
+
   whole_cents = (2 * angle.pitch(@seed) * cents_per_octave + angle.parts) / (2 * angle.parts)
   semitones = (whole_cents + 49) / 100
   PianoKey { name: piano_names[semitones % 12], cents_off: whole_cents - 100 * semitones }
