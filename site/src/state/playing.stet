@@ -39,13 +39,19 @@ pub fn is_held(note: Note) -> Bool {
 fn start_tone(note: Note, in_voice: Voice) -> Int? {
   if not Window.is_visible() { return none }
   @tone_count += 1
-  Speaker.start(@tone_count, note.hertz(tuning.angle), in_voice)
-  @tone_count
+  id = @tone_count
+  Speaker.start(id, note.hertz(tuning.angle), in_voice)
+  id
 }
 
 pub fn hold(holder: Holder, note: Note) {
   claim before Speaker.start(_, _, _) { last Window.is_visible() returned true }
   claim before Speaker.start(_, hertz, _) { identical(hertz, note.hertz(tuning.angle)) }
+  claim Speaker.start called or Window.is_visible() returned false
+
+  // A tone that wasn't listed, or lost its place in the list, could never be released.
+  claim every call in Speaker.start.calls { @held.get(holder)?.id == call.args.id }
+  claim if (old @held).get(holder) is some(one) { Speaker.release(one.id) called }
 
   let_go(holder)
   id = start_tone(note, @voice) else return
@@ -54,6 +60,9 @@ pub fn hold(holder: Holder, note: Note) {
 }
 
 pub fn let_go(holder: Holder) {
+  claim if (old @held).get(holder) is some(own) { Speaker.release(own.id) called }
+  claim before Speaker.release(id) { (old @held).get(holder)?.id == id }
+
   if @held.swap_remove(holder) is some(one) { Speaker.release(one.id) }
 }
 
@@ -82,6 +91,8 @@ pub fn set_droning(is_on: Bool) {
   claim before Speaker.start(_, _, _) { last Window.is_visible() returned true }
   claim if old @drone_id is some(sounding) { Speaker.release(sounding) called }
   claim if not is_on { Speaker.start never called }
+  claim if is_on { Speaker.start called or Window.is_visible() returned false }
+  claim every call in Speaker.start.calls { @drone_id == call.args.id }
 
   if @drone_id is some(id) { Speaker.release(id) }
   @drone_id = if is_on { start_tone(Note { seed: 0, octave: -1 }, :organ) } else { none }
