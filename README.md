@@ -2,20 +2,28 @@
 
 A seed head that you can play, for anyone who's curious about the notes between a piano's keys. One turn is one octave, and each seed lies a fixed angle past the last, so its direction is its pitch. The page synthesizes its own sound.
 
-- **Strum** by dragging over the seeds or petals, with the mouse or several fingers. The buttons under the flower play its spirals or its scale for you.
+- **Strum** by dragging over the seeds or petals, with the mouse or several fingers. The buttons under the flower play its spirals or its scale for you. Shift+← and Shift+→ play the head's next key down or up from the last note, even if it's outside the scale.
 - **Turn the angle** with the outer ring, the slider or ← and →. You can also type a fraction such as 7/12, pick one of six angles, or let it drift. Notes that you're holding bend with it.
 - **Pick a two-step scale** from the seed counts that the page has found. That many of the innermost seeds turn gold, grow petals and take over your typing keys, with middle C on the A key. ↑ and ↓ move the keys along the scale, and Escape stops everything.
-- **Copy link** shares the angle, the seed count and the scale.
+- **Copy link** shares the angle, the seed count and the scale. They also last through a reload, though how far a drift has turned is only kept when it stops or you change something.
 
 A head has 1 to 400 seeds, and a turn has at most 360,000 parts. If your scale disappears as you turn the angle or remove seeds, the nearest in size that the head has enough seeds for stands in for it, and the smaller wins a tie. The typing keys go by position, and are labeled as on a US keyboard. On a phone held sideways, the whole flower stays in view while the controls scroll beside it.
 
-Seeds of one pitch are joined by a spoke. A press on a seed sounds that seed's key, and off the seeds, a spoke sounds its own. In a head of more than 24 keys, the spokes are faint until they're played, so that the seeds and their spirals stand out.
+Seeds of one pitch are joined by a spoke. A press on a seed sounds that seed's key, and off the seeds, a spoke sounds its own. In a head of more than 24 keys, the spokes are faint until they're played, so that the seeds and their spirals stand out. A key also sounds from the ground just beside it, except where that's beside a faint spoke and nearer to another key's seed than to its own. On a touch screen, the browser allows no sound until the first finger lifts, so a first strum sounds only the note that it ends on.
 
-Each row of typing keys climbs the scale from left to right. If the scale has at most ten notes, each row starts an octave above the one below, and otherwise it goes on from where that one ends. The A key can be moved a row at a time, from an octave below middle C to two above it. A key that would be four octaves or more above middle C is blank.
+Each row of typing keys climbs the scale from left to right. If the scale has at most ten notes, each row starts an octave above the one below, and otherwise it goes on from where that one ends. The A key can be moved a row at a time, from an octave below middle C to two above it, and goes back when the scale's size changes. A key that would be four octaves or more above middle C is blank.
 
-↑ and ↓ move the typing keys wherever the focus is, except in the fraction field and the help. A slider that you've clicked or tabbed to keeps ←, →, Home and End. Once Enter has accepted a typed angle, all the keys work as on a fresh page, where ← and → nudge it by 0.01°.
+↑ and ↓ move the typing keys wherever the focus is, except in the fraction field and the help. A slider that you've clicked or tabbed to keeps ← and →, even with Shift, and Home and End. Once Enter has accepted a typed angle, all the keys work as on a fresh page, where ← and → nudge it by 0.01°.
 
 Hiding the tab stops everything, as Escape does, and coming back starts nothing. If the page only loses the focus and stays in view, it lets go of the notes that you're holding, and the drone, the drift and a scale or spiral that it's playing carry on.
+
+## Questions for the owner
+
+- **Should a faint spoke sound when a strum crosses it?** It does, so at 137.5° with 233 seeds, strumming the 34 falling spirals adds about 90 notes to their 200. If it didn't, those spirals would be clean, and such a key could only be played on its seeds or its petal.
+- **Should Escape, or hiding the tab, also cut off the tones that are ringing?** They're only released, so a chime takes about three more seconds to die away.
+- **Should 0.25 in the angle's field mean a quarter of a turn?** The field says "of a turn", but any number without a slash is read as degrees, so it gives 0.25°.
+- **Should typed degrees be exact?** They become the simplest fraction that's the same to three decimals. So 51.429 gives 1/7, but 0.1 gives 1/3583 and not 1/3600.
+- **Should equal scales go on the typing keys?** The spec offers only those with exactly two sizes of gap, so the piano's twelve notes aren't offered.
 
 ## The rules
 
@@ -28,10 +36,11 @@ An angle is a pair of whole numbers, and so every pitch and gap is a whole numbe
 - **An offered count is its scale's number of notes,** one for each of that many innermost seeds. A seed counts as gold just if it has one of their pitches (`scale.stet`, `head.stet`). Drawing the buttons, the petals and the gold is only tested.
 - **The scale that you picked is kept while it's offered and has its seeds.** Otherwise the nearest that is stands in, the smaller wins a tie, and there's none only if no offered count fits the head (`scale.stet`). That the page passes in the right counts, and plays the answer, is only tested.
 - **Every typing key has just the note that's described above, or is blank just when that says.** A row skips no note of the scale, and every note can be brought onto the home row. After any move that's allowed, A plays, and no key is more than two octaves below middle C (`layout.stet`). Which key of your keyboard is which, exactly how far they may move, and that the page keeps to that, are only tested.
-- **A point on a seed finds a key of that seed's pitch,** whatever spokes run under it. Where seeds overlap, the one with the nearest center wins (`disc.stet`). Where and how large the seeds are drawn, which point a finger is on, and how far that is from each seed, are only tested.
+- **A point on a seed finds a key of that seed's pitch,** whatever spokes run under it. Where seeds overlap, the one with the nearest center wins, and an exact tie is left open. Unless the spokes are bold, a point finds no other pitch than the nearest seed's, except on that key's spoke (`disc.stet`). Which heads have bold spokes is only tested. Where and how large the seeds are drawn, which point a finger is on, and how far that is from each seed or spoke, are only tested.
+- **A note's piano name and cents add up to its pitch,** to within half a cent, and it's never more than 50 cents from that name (`note.stet`). The twelve names, and writing the label, are only tested.
 - **No tone starts while the browser says that the tab is hidden** (`playing.stet`, `app.stet`).
-- **A note that's played asks the synthesizer for no frequency but its own** (`playing.stet`). The formula for that frequency, the drone's pitch and bending are only tested.
-- **Letting go of everything releases each tone that's listed as held, and turning off the drone releases that** (`playing.stet`). That every tone gets listed, and that Escape and leaving the page do let go, are only tested.
+- **A note that's played in a visible tab asks the synthesizer for its own frequency, and no other** (`playing.stet`). The formula for that frequency, the drone's pitch and bending are only tested.
+- **Every tone that starts is listed, as held or as the drone.** A finger or a key that lets go releases its own tone and no other, letting go of everything releases all that are listed as held, and turning off the drone releases that (`playing.stet`). That a tone stays listed while others come and go, and that lifting a finger, Escape and leaving the page do let go, are only tested.
 
 The proofs are about calls that return, and don't rule out a panic. Those about tones stop at the synthesizer's port, and rely on Stet's experimental model of a page. A range that the compiler can't prove, such as that the dial's fraction has at most 360,000 parts, is **checked at run time**.
 
@@ -39,17 +48,21 @@ These are also **only tested**:
 
 - that the page shows those keys and scales, and plays the one that's pressed;
 - finding the spirals;
-- that a spoke sounds its key off the seeds, that a petal sounds its note, and that bare ground is silent;
+- that a spoke sounds its key off the seeds, that a petal sounds its note, and that open ground is silent;
+- that a stroke, however quick, sounds each seed whose center it crosses, and each petal that's a fifth of a cent or more from the next. It may miss a seed that it only grazes;
+- that the keyboard alone can play every key of a head;
+- that the tuning lasts through a reload;
 - that a head never has more than three sizes of gap;
 - that ↑ and ↓ never change the angle or the seed count;
 - that notes stop when a gesture is interrupted.
 
-Two scripts play the built site in Chromium, and **listen** to what it sends to the loudspeaker:
+Three scripts play the built site in Chromium, and **listen** to what it sends to the loudspeaker:
 
-- `test/sound.mjs` hears that each voice, a chord, the drone and a bent note are within a cent of their pitches, and that a released tone falls silent and its oscillator ends.
-- `test/leaving.mjs` hears that a hidden tab falls silent and coming back starts nothing, and that a page which only loses the focus lets go of the held notes and carries on with the rest. A frame takes the focus there, since another window can't in headless Chromium.
+- `test/sound.mjs` hears that each voice, a chord, the drone and a bent note are within a cent of their pitches, and that a released tone falls silent and its oscillator ends. The harp and the chime have to fade before they end.
+- `test/first_touch.mjs` hears that the notes of a first touch don't pile up while the browser allows no sound.
+- `test/leaving.mjs` hears that a hidden tab falls silent and coming back starts nothing, and that a page which only loses the focus lets go of the held notes and carries on with the rest. A frame takes the focus there, since another window can't in headless Chromium. It also hears that a note stops when the mouse is let go outside the window.
 
-Nothing checks how the voices sound beyond that, such as their timbre, their loudness, or whether a tone ends without a click.
+Nothing checks how the voices sound beyond that, such as their timbre, their loudness, or whether the organ, or a tone that's cut short, ends without a click.
 
 ## Working on it
 

@@ -52,7 +52,7 @@ spec fn is_pressed(disc: Disc, seed: Int, point: Point) -> Bool {
 }
 
 // Seeds are drawn over the spokes, so they come first. Off them, a key reaches a little past its
-// seeds, and all along the spoke that joins them.
+// seeds, and along the spoke that joins them.
 pub fn Disc.key_at(self, point: Point) -> Key? {
   claim every seed in 0..@places.size {
     if is_pressed(self, seed, point) { result?.pitch == @head.angle.pitch(seed) }
