@@ -1,4 +1,4 @@
-// The keys that don't play notes.
+// The arrows and Escape. typing.stet has the keys that play the scale.
 import widgets/shortcuts { Command }
 import ../rules/head { Key }
 import ../rules/note { Note }

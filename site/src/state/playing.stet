@@ -39,6 +39,8 @@ pub fn is_held(note: Note) -> Bool {
 fn start_tone(note: Note, in_voice: Voice) -> Int? {
   if not Window.is_visible() { return none }
   @tone_count += 1
+
+  // The prover allows that a port's call changes vars, so the id is kept in a local.
   id = @tone_count
   Speaker.start(id, note.hertz(tuning.angle), in_voice)
   id

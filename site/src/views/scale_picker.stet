@@ -2,9 +2,9 @@
 import ../rules/head { SeedCount }
 import ../rules/note { cents }
 import ../rules/scale { Scale }
+import ../state/drift
 import ../state/tuning
 import ./ruler { Ruler }
-import ../state/drift
 
 const count_width = 40
 const counts_before_chosen = 6
