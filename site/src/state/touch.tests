@@ -1,5 +1,8 @@
 import test_tabs { css }
 import ../listening { Silent, flower, heard, open_head, press_flower, still_held }
+import ../rules/angle { Angle }
+import ../rules/disc { Disc }
+import ../rules/head { Head }
 import ../sound/speaker { Speaker }
 
 with test_tabs, Speaker = Silent {}
@@ -35,6 +38,48 @@ test "a strum along a spiral sounds no spoke that it doesn't touch" {
   }
 
   expect heard() == [308.1, 312.6]
+}
+
+// Goes straight from each seed's center to the next. They're numbered from 1, as in the readout.
+fn strum(head: Head, numbers: [Int]) {
+  tab = open_head(head.angle.fraction_text(), head.seed_count)
+  places = Disc(head).places
+  for i, number in numbers {
+    tab.point_at(flower(), places[number - 1].x, places[number - 1].y)
+    if i == 0 { tab.pointer_down() }
+  }
+}
+
+test "a strum along a spiral sounds its seeds, and not the faint spokes that it crosses" {
+  strum(Head(Angle(31, 53), 233), [61, 90, 119, 148, 177, 206])
+  expect heard() == [279.3, 272.1, 265.1, 516.5, 503.1, 490.1]
+}
+
+test "a falling spiral of a full head only falls" {
+  strum(Head(Angle(69, 305), 400), List.filled_by(16, i => 61 + 22 * i))
+  notes = heard()
+  expect notes.size == 16 and notes[0] == 389.4 and notes[15] == 306.7
+  for i in 1..16 { expect notes[i] < notes[i - 1] }
+}
+
+test "a press on a faint spoke sounds its key" {
+  tab = open_head("9/25", 50)
+  press_flower(tab, 196.6, -63.9)
+  expect heard() == [300.5] and still_held() == [300.5]
+}
+
+test "a stroke that's pressed on a faint spoke holds its key all along it" {
+  tab = open_head("9/25", 50)
+  press_flower(tab, 157.9, -51.3)
+  tab.point_at(flower(), 235.3, -76.4)
+  expect heard() == [300.5] and still_held() == [300.5]
+}
+
+test "a stroke across a bold spoke sounds it" {
+  tab = open_head("1/4", 8)
+  press_flower(tab, -100.0, -109.0)
+  tab.point_at(flower(), 100.0, -109.0)
+  expect heard() == [261.6]
 }
 
 test "a stroke along a spoke sounds its one key once" {
