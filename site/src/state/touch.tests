@@ -1,8 +1,10 @@
-import test_tabs { css }
+import random
+import test_tabs { BrowserTab, css, open_tab }
 import ../listening { Silent, flower, heard, open_head, press_flower, still_held }
 import ../rules/angle { Angle }
 import ../rules/disc { Disc }
 import ../rules/head { Head }
+import ../rules/note { Note }
 import ../sound/speaker { Speaker }
 
 with test_tabs, Speaker = Silent {}
@@ -61,6 +63,43 @@ test "a falling spiral of a full head only falls" {
   expect notes.size == 16 and notes[0] == 389.4 and notes[15] == 306.7
   for i in 1..16 { expect notes[i] < notes[i - 1] }
 }
+
+// A tab in Chromium is slow to open, so this draws all of its heads and strokes in one.
+test "among faint spokes, any stroke sounds the seed that it ends on, and none that it misses" {
+  set_time_limit(120s)
+  tab = open_tab("/")
+  var dice = random.new(1)
+  for _ in 0..12 {
+    angle = Angle(dice.below(400), 25 + dice.below(200))
+    head = Head(angle, angle.parts + 1 + dice.below(400 - angle.parts))
+    if head.keys.size <= 24 { continue }
+    tab.visit("/?angle={angle.fraction_text()}&seeds={head.seed_count}")
+    for _ in 0..4 {
+      from = Point.polar(dice.float(), 280.0 * dice.float())
+      check_stroke(tab, head, from, dice.below(head.seed_count))
+    }
+  }
+}
+
+fn check_stroke(tab: BrowserTab, head: Head, from: Point, last_seed: Int) {
+  disc = Disc(head)
+  to = disc.places[last_seed]
+  press_flower(tab, from.x, from.y)
+  pressed = heard().size
+  tab.point_at(flower(), to.x, to.y)
+  expect still_held() == [hertz_of(head, last_seed)]
+  tab.pointer_up()
+
+  // Half of a seed's outline, which is 1.5 wide, lies outside its radius.
+  touched = List
+    .filled_by(head.seed_count, seed => seed)
+    .filter(seed => disc.places[seed].distance_to_line(from, to) <= disc.seed_radius + 0.75)
+    .map(seed => hertz_of(head, seed))
+
+  expect heard()[pressed..].filter(hertz => not touched.has(hertz)) == []
+}
+
+fn hertz_of(head: Head, seed: Int) -> F64 { Note { seed }.hertz(head.angle).round_to(1) }
 
 test "a press on a faint spoke sounds its key" {
   tab = open_head("9/25", 50)
