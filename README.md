@@ -9,7 +9,9 @@ A seed head that you can play, for anyone who's curious about the notes between 
 
 A head has 1 to 400 seeds, and a turn has at most 360,000 parts. If your scale disappears as you turn the angle or remove seeds, the nearest in size that the head has enough seeds for stands in for it, and the smaller wins a tie. The typing keys go by position, and are labeled as on a US keyboard. On a phone held sideways, the whole flower stays in view while the controls scroll beside it.
 
-Seeds of one pitch are joined by a spoke. A press on a seed sounds that seed's key, and off the seeds, a spoke sounds its own. In a head of more than 24 keys, the spokes are faint until they're played, so that the seeds and their spirals stand out. A key also sounds from the ground just beside it, except where that's beside a faint spoke and nearer to another key's seed than to its own. On a touch screen, the browser allows no sound until the first finger lifts, so a first strum sounds only the note that it ends on.
+Seeds of one pitch are joined by a spoke. A press on a seed sounds that seed's key, and off the seeds, a press on a spoke sounds its own. In a head of more than 24 keys, the spokes are faint until they're played, so that the seeds and their spirals stand out. A press also sounds a key from the ground just beside it, except where that's beside a faint spoke and nearer to another key's seed than to its own. On a touch screen, the browser allows no sound until the first finger lifts, so a first strum sounds only the note that it ends on.
+
+Where the spokes are faint, a moving finger starts a note only on a seed, as it's drawn, or on a petal. It keeps the key that it's holding while it stays on that key's seeds, on its spoke, which is wider while it's lit, or on the ground that a press would sound it from. Another key's seed takes over even where it lies on that spoke. With bold spokes or none, a moving finger sounds whatever a press would.
 
 Each row of typing keys climbs the scale from left to right. If the scale has at most ten notes, each row starts an octave above the one below, and otherwise it goes on from where that one ends. The A key can be moved a row at a time, from an octave below middle C to two above it, and goes back when the scale's size changes. A key that would be four octaves or more above middle C is blank.
 
@@ -19,7 +21,6 @@ Hiding the tab stops everything, as Escape does, and coming back starts nothing.
 
 ## Questions for the owner
 
-- **Should a faint spoke sound when a strum crosses it?** It does, so at 137.5° with 233 seeds, strumming the 34 falling spirals adds about 90 notes to their 200. If it didn't, those spirals would be clean, and such a key could only be played on its seeds or its petal.
 - **Should Escape, or hiding the tab, also cut off the tones that are ringing?** They're only released, so a chime takes about three more seconds to die away.
 - **Should 0.25 in the angle's field mean a quarter of a turn?** The field says "of a turn", but any number without a slash is read as degrees, so it gives 0.25°.
 - **Should typed degrees be exact?** They become the simplest fraction that's the same to three decimals. So 51.429 gives 1/7, but 0.1 gives 1/3583 and not 1/3600.
@@ -37,6 +38,7 @@ An angle is a pair of whole numbers, and so every pitch and gap is a whole numbe
 - **The scale that you picked is kept while it's offered and has its seeds.** Otherwise the nearest that is stands in, the smaller wins a tie, and there's none only if no offered count fits the head (`scale.stet`). That the page passes in the right counts, and plays the answer, is only tested.
 - **Every typing key has just the note that's described above, or is blank just when that says.** A row skips no note of the scale, and every note can be brought onto the home row. After any move that's allowed, A plays, and no key is more than two octaves below middle C (`layout.stet`). Which key of your keyboard is which, exactly how far they may move, and that the page keeps to that, are only tested.
 - **A point on a seed finds a key of that seed's pitch,** whatever spokes run under it. Where seeds overlap, the one with the nearest center wins, and an exact tie is left open. Unless the spokes are bold, a point finds no other pitch than the nearest seed's, except on that key's spoke (`disc.stet`). Which heads have bold spokes is only tested. Where and how large the seeds are drawn, which point a finger is on, and how far that is from each seed or spoke, are only tested.
+- **Among faint spokes, a moving finger starts no note but that of a seed or a petal that it's on.** And in any head, a finger that comes onto a seed is then holding its pitch (`stroke.stet`). Both are about one step of a stroke. Dividing a stroke into steps, which petal a point is on, when a key is kept, and that the page plays the answer, are only tested.
 - **A note's piano name and cents add up to its pitch,** to within half a cent, and it's never more than 50 cents from that name (`note.stet`). The twelve names, and writing the label, are only tested.
 - **No tone starts while the browser says that the tab is hidden** (`playing.stet`, `app.stet`).
 - **A note that's played in a visible tab asks the synthesizer for its own frequency, and no other** (`playing.stet`). The formula for that frequency, the drone's pitch and bending are only tested.
@@ -48,7 +50,7 @@ These are also **only tested**:
 
 - that the page shows those keys and scales, and plays the one that's pressed;
 - finding the spirals;
-- that a spoke sounds its key off the seeds, that a petal sounds its note, and that open ground is silent;
+- that a press on a spoke sounds its key off the seeds, that a petal sounds its note, and that open ground is silent;
 - that a stroke, however quick, sounds each seed whose center it crosses, and each petal that's a fifth of a cent or more from the next. It may miss a seed that it only grazes;
 - that the keyboard alone can play every key of a head;
 - that the tuning lasts through a reload;

@@ -23,10 +23,14 @@ pub fn still_held() -> List<F64> {
 
 pub fn open_head(fraction: Str, seeds: Int) -> BrowserTab {
   tab = open_tab("/")
+  set_head(tab, fraction, seeds)
+  tab
+}
+
+pub fn set_head(tab: BrowserTab, fraction: Str, seeds: Int) {
   tab.type("Fraction of a turn", fraction)
   tab.press("enter")
   tab.type("Seeds", "{seeds}")
-  tab
 }
 
 pub fn flower() -> Text { css(".flower") }

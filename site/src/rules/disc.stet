@@ -16,7 +16,7 @@ pub type Disc {
   pub readonly spacing: F64,
   pub readonly seed_radius: F64,
   pub readonly places: List<Point>,
-  head: Head,
+  pub readonly head: Head,
 }
   claim @places.size == @head.seed_count
 
@@ -37,7 +37,30 @@ pub fn has_bold_spokes(head: Head) -> Bool {
   head.has_merged_seeds() and head.keys.size <= most_bold_spokes
 }
 
+pub fn has_faint_spokes(head: Head) -> Bool {
+  head.has_merged_seeds() and not has_bold_spokes(head)
+}
+
 pub fn Disc.faint_spoke_width(self) -> F64 { 0.2 * @spacing }
+
+// A faint spoke is this wide too, while its key is held.
+pub fn Disc.bold_spoke_width(self) -> F64 { 0.52 * @spacing }
+
+pub fn Disc.is_on_held_spoke(self, seed: Int, point: Point) -> Bool {
+  @head.key_of(seed) is some(key) and @distance(key, point) <= @bold_spoke_width() / 2.0
+}
+
+pub fn Disc.is_on_a_seed(self, point: Point) -> Bool {
+  claim every seed in 0..@places.size {
+    if is_pressed(self, seed, point) { result }
+  }
+
+  @is_on_seed(@nearest_seed(point), point)
+}
+
+fn Disc.is_on_seed(self, seed: Int, point: Point) -> Bool {
+  point.distance_to(@places[seed]) <= @seed_radius + outline_width / 2.0
+}
 
 spec fn is_nearest(disc: Disc, seed: Int, point: Point) -> Bool {
   every other in 0..disc.places.size {
@@ -45,10 +68,14 @@ spec fn is_nearest(disc: Disc, seed: Int, point: Point) -> Bool {
   }
 }
 
-// The point is on this seed as it's drawn, and nearer to its center than to any other's.
-spec fn is_pressed(disc: Disc, seed: Int, point: Point) -> Bool {
+// The point is on this seed as it's drawn.
+pub spec fn is_touched(disc: Disc, seed: Int, point: Point) -> Bool {
   point.distance_to(disc.places[seed]) <= disc.seed_radius + outline_width / 2.0
-    and is_nearest(disc, seed, point)
+}
+
+// It's also nearer to that seed's center than to any other's.
+pub spec fn is_pressed(disc: Disc, seed: Int, point: Point) -> Bool {
+  is_touched(disc, seed, point) and is_nearest(disc, seed, point)
 }
 
 // Seeds are drawn over the spokes, so they come first. Off them, a key reaches a little past its
@@ -71,8 +98,7 @@ pub fn Disc.key_at(self, point: Point) -> Key? {
   }
 
   near_seed = @nearest_seed(point)
-  is_on_seed = point.distance_to(@places[near_seed]) <= @seed_radius + outline_width / 2.0
-  if is_on_seed { return @head.key_of(near_seed) }
+  if @is_on_seed(near_seed, point) { return @head.key_of(near_seed) }
 
   // Faint spokes are so close together that any more reach would fill a spiral with their notes.
   near_key = try @head.keys.min_by(key => @distance(key, point))

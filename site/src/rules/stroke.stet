@@ -1,25 +1,36 @@
-// Which keys a finger passes over, on the seeds and the petals.
+// Which keys a finger passes over, on the seeds and the petals, and which of them it plays.
 import ./corolla
-import ./disc { Disc }
+import ./disc { Disc, has_faint_spokes, is_pressed, is_touched }
 import ./point { Point }
 import ./scale { Scale }
 
 // A quick stroke jumps over several seeds between two events, so its path is felt along in strides
-// that are shorter than the thinnest spoke is wide.
+// that are far shorter than the smallest seed is wide.
 const stride = 2.5
 
 // Overlapping seeds leave each other just a sliver, but no two centers are as close as this.
 const finest_step = 0.33
 
-// `seed` stands for the key that's there.
-pub data Spot { at: Point, seed: Int? }
+// A seed stands for its key. `pressed` is the one that a press here sounds, and `strummed` is the
+// one that a moving finger does.
+pub data Spot { at: Point, pressed: Int?, strummed: Int? }
 
 pub fn spot_at(disc: Disc, scale: Scale?, at: Point) -> Spot {
-  Spot { at, seed: seed_at(disc, scale, at) }
+  if disc.key_at(at) is some(key) {
+    // A spiral crosses many faint spokes, and their notes would bury its own.
+    is_strummed = not has_faint_spokes(disc.head) or disc.is_on_a_seed(at)
+    return Spot {
+      at,
+      pressed: key.first_seed,
+      strummed: if is_strummed { key.first_seed } else { none },
+    }
+  }
+
+  seed = petal_seed_at(scale, at)
+  Spot { at, pressed: seed, strummed: seed }
 }
 
-fn seed_at(disc: Disc, scale: Scale?, point: Point) -> Int? {
-  if disc.key_at(point) is some(key) { return key.first_seed }
+fn petal_seed_at(scale: Scale?, point: Point) -> Int? {
   corolla.petal_at(try scale, point)?.first_seed
 }
 
@@ -37,7 +48,55 @@ pub fn spots_along(disc: Disc, scale: Scale?, from: Spot, to: Point) -> List<Spo
 
 // Where the key changes, others may lie in between, so this looks in each half.
 fn spots_up_to(disc: Disc, scale: Scale?, from: Spot, to: Spot) -> List<Spot> {
-  if from.seed == to.seed or from.at.distance_to(to.at) <= finest_step { return [to] }
+  is_alike = from.pressed == to.pressed and from.strummed == to.strummed
+  if is_alike or from.at.distance_to(to.at) <= finest_step { return [to] }
   middle = spot_at(disc, scale, from.at.toward(to.at, 0.5))
   spots_up_to(disc, scale, from, middle) + spots_up_to(disc, scale, middle, to)
+}
+
+// The key that a finger holds once it has moved from one spot to the next.
+pub fn held_after(disc: Disc, held: Int?, from: Spot, to: Spot) -> Int? {
+  if held is some(seed) and is_kept(disc, seed, to) { return held }
+
+  // A key that was stopped under the finger, as by Escape, waits for it to come on again.
+  if held is none and from.strummed == to.strummed { return none }
+  to.strummed
+}
+
+fn is_kept(disc: Disc, held: Int, spot: Spot) -> Bool {
+  if not has_faint_spokes(disc.head) { return spot.pressed == held }
+  angle = disc.head.angle
+  if spot.pressed is some(seed) and angle.pitch(seed) == angle.pitch(held) { return true }
+
+  // Faint spokes can overlap, so a press on this one might have found another.
+  spot.strummed is none and disc.is_on_held_spoke(held, spot.at)
+}
+
+// In a head with faint spokes, a moving finger starts no note but that of a seed or a petal that it
+// touches.
+pub proof fn no_stray_note(disc: Disc, scale: Scale?, held: Int?, from: Spot, to: Point) {
+  require 24 < disc.head.keys.size < disc.head.seed_count
+
+  spec next = held_after(disc, held, from, spot_at(disc, scale, to))
+  claim if next is some(started) and next != held {
+    next == petal_seed_at(scale, to) or any seed in 0..disc.places.size {
+      disc.head.angle.pitch(seed) == disc.head.angle.pitch(started) and is_touched(disc, seed, to)
+    }
+  }
+}
+
+// In any head, a finger that comes onto a seed is then holding that seed's pitch.
+pub proof fn no_silent_seed(
+  disc: Disc,
+  scale: Scale?,
+  held: Int?,
+  from: Spot,
+  to: Point,
+  seed: Int,
+) {
+  require 0 <= seed < disc.places.size and is_pressed(disc, seed, to)
+  require from.strummed.map(other => disc.head.angle.pitch(other)) != disc.head.angle.pitch(seed)
+
+  claim held_after(disc, held, from, spot_at(disc, scale, to)) is some(next)
+    and disc.head.angle.pitch(next) == disc.head.angle.pitch(seed)
 }

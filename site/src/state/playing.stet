@@ -35,6 +35,8 @@ pub fn is_held(note: Note) -> Bool {
   @notes.any(other => other.octave == note.octave and tuning.angle.pitch(other.seed) == pitch)
 }
 
+pub fn note_of(holder: Holder) -> Note? { @held.get(holder)?.note }
+
 // Returns the tone's id, or none if the tab is hidden.
 fn start_tone(note: Note, in_voice: Voice) -> Int? {
   if not Window.is_visible() { return none }

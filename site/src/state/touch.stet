@@ -16,7 +16,8 @@ pub fn press(pointer: Int, at: Point) {
     @gestures[pointer] = :twist(Twist { direction: at.direction() })
   } else {
     spot = stroke.spot_at(tuning.disc, tuning.scale, at)
-    @gestures[pointer] = :strum(play_through(pointer, Spot { at, seed: none }, [spot]))
+    @gestures[pointer] = :strum(spot)
+    play(pointer, spot.pressed)
   }
 }
 
@@ -46,17 +47,20 @@ fn turn(take twist: Twist, to: Point) -> Twist {
   twist
 }
 
-// A key sounds once as the finger comes onto it, however many seeds it has. Returns the last spot.
+// Returns the last spot.
 fn play_through(pointer: Int, from: Spot, spots: [Spot]) -> Spot {
   var last = from
   for spot in spots {
-    if spot.seed != last.seed {
-      playing.let_go(:pointer(pointer))
-      if spot.seed is some(seed) { playing.hold(:pointer(pointer), Note { seed }) }
-    }
-
+    held = playing.note_of(:pointer(pointer))?.seed
+    next = stroke.held_after(tuning.disc, held, last, spot)
+    if next != held { play(pointer, next) }
     last = spot
   }
 
   last
+}
+
+fn play(pointer: Int, next: Int?) {
+  playing.let_go(:pointer(pointer))
+  if next is some(seed) { playing.hold(:pointer(pointer), Note { seed }) }
 }

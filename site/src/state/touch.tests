@@ -1,6 +1,6 @@
 import random
 import test_tabs { BrowserTab, css, open_tab }
-import ../listening { Silent, flower, heard, open_head, press_flower, still_held }
+import ../listening { Silent, flower, heard, open_head, press_flower, set_head, still_held }
 import ../rules/angle { Angle }
 import ../rules/disc { Disc }
 import ../rules/head { Head }
@@ -73,7 +73,7 @@ test "among faint spokes, any stroke sounds the seed that it ends on, and none t
     angle = Angle(dice.below(400), 25 + dice.below(200))
     head = Head(angle, angle.parts + 1 + dice.below(400 - angle.parts))
     if head.keys.size <= 24 { continue }
-    tab.visit("/?angle={angle.fraction_text()}&seeds={head.seed_count}")
+    set_head(tab, angle.fraction_text(), head.seed_count)
     for _ in 0..4 {
       from = Point.polar(dice.float(), 280.0 * dice.float())
       check_stroke(tab, head, from, dice.below(head.seed_count))
@@ -112,6 +112,44 @@ test "a stroke that's pressed on a faint spoke holds its key all along it" {
   press_flower(tab, 157.9, -51.3)
   tab.point_at(flower(), 235.3, -76.4)
   expect heard() == [300.5] and still_held() == [300.5]
+}
+
+test "a finger that comes onto a faint spoke is silent until it reaches a seed" {
+  tab = open_head("9/25", 50)
+  press_flower(tab, 280.0, -30.0)
+  for (x, y) in [(200.0, -52.0), (196.6, -63.9)] { tab.point_at(flower(), x, y) }
+  expect heard() == []
+  tab.point_at(flower(), 235.3, -76.4)
+  expect heard() == [300.5] and still_held() == [300.5]
+}
+
+test "a finger keeps its key on the ground beside it, and once past that, needs a seed again" {
+  // These go straight out from seed 46, to 33 from its center and then to 42.
+  tab = open_head("9/25", 50)
+  press_flower(tab, 235.3, -76.4)
+  tab.point_at(flower(), 266.7, -86.6)
+  expect still_held() == [300.5]
+  for (x, y) in [(275.2, -89.4), (266.7, -86.6)] { tab.point_at(flower(), x, y) }
+  expect heard() == [300.5] and still_held() == []
+  tab.point_at(flower(), 235.3, -76.4)
+  expect heard() == [300.5, 300.5]
+}
+
+test "after Escape, a finger that stays on its seed is silent, and the spoke's next seed sounds" {
+  tab = open_head("9/25", 50)
+  press_flower(tab, 157.9, -51.3)
+  tab.press("escape")
+  tab.point_at(flower(), 196.6, -63.9)
+  expect heard() == [300.5] and still_held() == []
+  tab.point_at(flower(), 235.3, -76.4)
+  expect still_held() == [300.5]
+}
+
+test "a moving finger sounds the petals of a head with faint spokes" {
+  tab = open_tab("/?angle=9/25&seeds=50&scale=5")
+  press_flower(tab, -120.0, -360.0)
+  tab.point_at(flower(), 180.0, -330.0)
+  expect heard() == [261.6, 276.5] and still_held() == [276.5]
 }
 
 test "a stroke across a bold spoke sounds it" {

@@ -31,7 +31,7 @@ view Spoke(spoke: Key) {
     x2={@outer.x}
     y2={@outer.y}
     stroke-width={
-      if @is_faint { tuning.disc.faint_spoke_width() } else { 0.52 * tuning.disc.spacing }
+      if @is_faint { tuning.disc.faint_spoke_width() } else { tuning.disc.bold_spoke_width() }
     }
   />
 }
