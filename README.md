@@ -9,7 +9,7 @@ A seed head that you can play, for anyone who's curious about the notes between 
 
 A head has 1 to 400 seeds, and a turn has at most 360,000 parts. If your scale disappears as you turn the angle or remove seeds, the nearest in size that the head has enough seeds for stands in for it, and the smaller wins a tie. The typing keys go by position, and are labeled as on a US keyboard. On a phone held sideways, the whole flower stays in view while the controls scroll beside it.
 
-Seeds of one pitch are joined by a spoke. A press on a seed sounds that seed's key, and off the seeds, a press on a spoke sounds its own. In a head of more than 24 keys, the spokes are faint until they're played, so that the seeds and their spirals stand out. A press also sounds a key from the ground just beside it, except where that's beside a faint spoke and nearer to another key's seed than to its own. On a touch screen, the browser allows no sound until the first finger lifts, so a first strum sounds only the note that it ends on.
+Seeds of one pitch are joined by a spoke. A press on a seed sounds that seed's key, and off the seeds, a press on a spoke sounds its own. In a head of more than 24 keys, the spokes are faint until they're played, so that the seeds and their spirals stand out. A press also sounds a key from the ground just beside it, except where that's beside a faint spoke and nearer to another key's seed than to its own. No tone that's sounding ends with a click. On a touch screen, the browser allows no sound until the first finger lifts, so a first strum sounds only the note that it ends on.
 
 Where the spokes are faint, a moving finger starts a note only on a seed, as it's drawn, or on a petal. It keeps the key that it's holding while it stays on that key's seeds, on its spoke, which is wider while it's lit, or on the ground that a press would sound it from. Another key's seed takes over even where it lies on that spoke. With bold spokes or none, a moving finger sounds whatever a press would.
 
@@ -58,13 +58,14 @@ These are also **only tested**:
 - that ↑ and ↓ never change the angle or the seed count;
 - that notes stop when a gesture is interrupted.
 
-Three scripts play the built site in Chromium, and **listen** to what it sends to the loudspeaker:
+Four scripts play the built site in Chromium, and **listen** to what it sends to the loudspeaker:
 
 - `test/sound.mjs` hears that each voice, a chord, the drone and a bent note are within a cent of their pitches, and that a released tone falls silent and its oscillator ends. The harp and the chime have to fade before they end.
 - `test/first_touch.mjs` hears that the notes of a first touch don't pile up while the browser allows no sound.
 - `test/leaving.mjs` hears that a hidden tab falls silent and coming back starts nothing, and that a page which only loses the focus lets go of the held notes and carries on with the rest. A frame takes the focus there, since another window can't in headless Chromium. It also hears that a note stops when the mouse is let go outside the window.
+- `test/stopping.mjs` records every sample, on a clock of its own. It hears that a tone of each voice fades before it ends, whether it's let go or cut short.
 
-Nothing checks how the voices sound beyond that, such as their timbre, their loudness, or whether the organ, or a tone that's cut short, ends without a click.
+Nothing checks how the voices sound beyond that, such as their timbre or their loudness.
 
 ## Working on it
 

@@ -3,25 +3,13 @@
 import assert from "node:assert/strict"
 import { test } from "node:test"
 import { setTimeout as sleep } from "node:timers/promises"
-import { send } from "./chromium.mjs"
 import { fadeSeconds, openTab, until } from "./tab.mjs"
 
 // The home row is C, D, E, G and A, and the spoke at three o'clock is E♭.
 const pentatonic = "angle=7/12&seeds=28&scale=5"
 
-// These two return a function that comes back to the page.
-async function leaveForTab(tab) {
-  const { targetId } = await send("Target.createTarget", { url: "about:blank" })
-  await until("the page to be hidden", () => tab.run(() => document.hidden))
-  return async () => {
-    await send("Target.closeTarget", { targetId })
-    await tab.send("Page.bringToFront")
-    await until("the page to be shown", () => tab.run(() => !document.hidden))
-  }
-}
-
 // In headless Chromium, every window has the focus. A frame can take it, though, and the browser
-// then sends the page the blur that it would for another window.
+// then sends the page the blur that it would for another window. Returns a function that comes back.
 async function leaveForFrame(tab) {
   await tab.run(() => {
     const frame = document.documentElement.appendChild(document.createElement("iframe"))
@@ -51,7 +39,7 @@ async function holdDroneKeyAndSpoke(t) {
 
 test("a hidden tab stops all that was held, and can be played again on coming back", async t => {
   const tab = await holdDroneKeyAndSpoke(t)
-  const comeBack = await leaveForTab(tab)
+  const comeBack = await tab.hide()
   await tab.expectSilence(fadeSeconds.Organ)
   await comeBack()
   await tab.key("keyDown", "S")
@@ -62,7 +50,7 @@ test("a hidden tab stops strumming a spiral, and coming back starts nothing", as
   const tab = await openTab(t, pentatonic)
   await tab.click("7 rising spirals")
   await tab.expectSound("a spiral", 3, ({ peak }) => peak > 0.001)
-  const comeBack = await leaveForTab(tab)
+  const comeBack = await tab.hide()
   await tab.expectSilence(fadeSeconds.Harp)
   await comeBack()
   await sleep(1000)

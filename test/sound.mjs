@@ -16,7 +16,8 @@ for (const voice of ["Harp", "Chime", "Organ"]) {
     await tab.key("keyUp", "S")
     await tab.expectSilence(fadeSeconds[voice])
 
-    // A tone that ends before it has faded clicks. The organ fades too fast for the ear to tell.
+    // A tone that ends before it has faded clicks. The organ is too quick for this ear, so it's
+    // left to stopping.mjs.
     const { peakAtLastEnd } = await tab.run(() => listen())
     assert(voice === "Organ" || peakAtLastEnd < 0.002, `It ended at a level of ${peakAtLastEnd}.`)
   })

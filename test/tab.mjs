@@ -18,13 +18,13 @@ export async function until(what, condition) {
 }
 
 // Opens the page for one test, and closes it when that's over.
-export async function openTab(test, query) {
+export async function openTab(test, query, listener = ear) {
   const { targetId } = await send("Target.createTarget", { url: "about:blank" })
   test.after(() => send("Target.closeTarget", { targetId }))
   const { sessionId } = await send("Target.attachToTarget", { targetId, flatten: true })
   const tab = new Tab(sessionId)
   await tab.send("Page.enable")
-  await tab.send("Page.addScriptToEvaluateOnNewDocument", { source: ear })
+  await tab.send("Page.addScriptToEvaluateOnNewDocument", { source: listener })
   await tab.send("Page.navigate", { url: `${origin}/?${query}` })
   await until("the page", () => tab.run(() => document.querySelector(".flower") !== null))
   return tab
@@ -40,6 +40,7 @@ class Tab {
     const { result, exceptionDetails } = await this.send("Runtime.evaluate", {
       expression: `(${code})(...${JSON.stringify(args)})`,
       returnByValue: true,
+      awaitPromise: true,
     })
 
     assert(!exceptionDetails, result.description)
@@ -50,6 +51,21 @@ class Tab {
   key(type, key) {
     const code = key.length === 1 ? `Key${key}` : key
     return this.send("Input.dispatchKeyEvent", { type, key, code })
+  }
+
+  async press(key) {
+    for (const type of ["keyDown", "keyUp"]) await this.key(type, key)
+  }
+
+  // Returns a function that comes back to the page.
+  async hide() {
+    const { targetId } = await send("Target.createTarget", { url: "about:blank" })
+    await until("the page to be hidden", () => this.run(() => document.hidden))
+    return async () => {
+      await send("Target.closeTarget", { targetId })
+      await this.send("Page.bringToFront")
+      await until("the page to be shown", () => this.run(() => !document.hidden))
+    }
   }
 
   mouse(type, point) {
