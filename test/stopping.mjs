@@ -54,3 +54,36 @@ for (const voice of voices) {
     })
   }
 }
+
+const ways = {
+  "Escape": tab => tab.press("Escape"),
+  "hiding the tab": async tab => {
+    const comeBack = await tab.hide()
+    await comeBack()
+  },
+}
+
+// After this second, two notes are ringing, and a third and the drone are held.
+async function playChimes(tab, runTo) {
+  await tab.click("Chime")
+  await tab.click("Drone")
+  await runTo(0.4)
+  await tab.press("A")
+  await runTo(0.6)
+  await tab.press("S")
+  await runTo(0.8)
+  await tab.key("keyDown", "D")
+  await runTo(1)
+}
+
+for (const [way, stop] of Object.entries(ways)) {
+  test(`${way} silences chimes and the drone within a quarter of a second`, async t => {
+    const tape = await record(t, pentatonic, async (tab, runTo) => {
+      await playChimes(tab, runTo)
+      await stop(tab)
+    })
+
+    tape.expectSoundAt(1)
+    tape.expectSilenceFrom(1.25)
+  })
+}
