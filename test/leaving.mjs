@@ -3,7 +3,7 @@
 import assert from "node:assert/strict"
 import { test } from "node:test"
 import { setTimeout as sleep } from "node:timers/promises"
-import { fadeSeconds, openTab, until } from "./tab.mjs"
+import { fadeSeconds, openTab, stopSeconds, until } from "./tab.mjs"
 
 // The home row is C, D, E, G and A, and the spoke at three o'clock is E♭.
 const pentatonic = "angle=7/12&seeds=28&scale=5"
@@ -40,7 +40,7 @@ async function holdDroneKeyAndSpoke(t) {
 test("a hidden tab stops all that was held, and can be played again on coming back", async t => {
   const tab = await holdDroneKeyAndSpoke(t)
   const comeBack = await tab.hide()
-  await tab.expectSilence(fadeSeconds.Organ)
+  await tab.expectSilence(stopSeconds)
   await comeBack()
   await tab.key("keyDown", "S")
   await tab.expectNotes([293.665])
@@ -51,7 +51,7 @@ test("a hidden tab stops strumming a spiral, and coming back starts nothing", as
   await tab.click("7 rising spirals")
   await tab.expectSound("a spiral", 3, ({ peak }) => peak > 0.001)
   const comeBack = await tab.hide()
-  await tab.expectSilence(fadeSeconds.Harp)
+  await tab.expectSilence(stopSeconds)
   await comeBack()
   await sleep(1000)
   await tab.expectSilence(0)

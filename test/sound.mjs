@@ -2,7 +2,7 @@
 // Listens to the real synthesizer. The frequencies are worked out from middle C, at 261.626 Hz.
 import assert from "node:assert/strict"
 import { test } from "node:test"
-import { fadeSeconds, openTab } from "./tab.mjs"
+import { fadeSeconds, openTab, stopSeconds } from "./tab.mjs"
 
 // The home row is C, D, E, G and A, and then the same an octave up.
 const pentatonic = "angle=7/12&seeds=24&scale=5"
@@ -50,4 +50,16 @@ test("a flurry of notes leaves only twenty ringing, and those stop too", async t
   await tab.expectSound("at most twenty tones", 1, ({ peak, runningOscillators }) =>
     peak > 0.001 && runningOscillators <= 20)
   await tab.expectSilence(fadeSeconds.Chime)
+})
+
+test("Escape ends every oscillator, and the next note sounds alone", async t => {
+  const tab = await openTab(t, pentatonic)
+  for (const button of ["Chime", "Drone"]) await tab.click(button)
+  for (const letter of "AS") await tab.press(letter)
+  await tab.key("keyDown", "D")
+  await tab.expectSound("chimes", 3, ({ peak }) => peak > 0.1)
+  await tab.press("Escape")
+  await tab.expectSilence(stopSeconds)
+  await tab.key("keyDown", "G")
+  await tab.expectNotes([440])
 })

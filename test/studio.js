@@ -1,10 +1,11 @@
 // Runs in the page before its own code, and gives it a sound clock that only moves when a test says.
 // Chromium still makes the sound, but each sample is kept, and a busy machine can't shift any.
 {
-  const sampleRate = 48_000
-  const tapeSeconds = 12
+  const sampleRate = 32_000
+  const tapeSeconds = 10
   let context = null
   let rendering = null
+  let isAllowed = true
 
   window.AudioContext = class extends OfflineAudioContext {
     constructor() {
@@ -13,7 +14,7 @@
     }
 
     get state() {
-      return "running"
+      return isAllowed ? "running" : "suspended"
     }
 
     async resume() {}
@@ -25,14 +26,22 @@
   }
 
   window.studio = {
-    // Leaves out the echo and all tones but one, so that nothing hides its end. They count from 0.
+    // A touch screen allows no sound until the first finger lifts.
+    allowSound(isOn) {
+      isAllowed = isOn
+    },
+
+    // Leaves out all but one of the tones from now on, which count from 0.
     solo(tone) {
       const connect = AudioNode.prototype.connect
       let count = 0
-      ConvolverNode.prototype.connect = target => target
       OscillatorNode.prototype.connect = function (target) {
         return count++ === tone ? connect.call(this, target) : target
       }
+    },
+
+    leaveOutEcho() {
+      ConvolverNode.prototype.connect = target => target
     },
 
     runTo(seconds) {
@@ -44,9 +53,10 @@
     // Runs to the end of the tape, and gives the bytes of its left channel.
     async finish() {
       context.run()
-      const bytes = new Uint8Array((await rendering).getChannelData(0).buffer)
-      const base64 = btoa(Array.from(bytes, byte => String.fromCharCode(byte)).join(""))
-      return { base64, sampleRate }
+      const reader = new FileReader()
+      reader.readAsDataURL(new Blob([(await rendering).getChannelData(0)]))
+      await new Promise(done => (reader.onload = done))
+      return { base64: reader.result.split(",")[1], sampleRate }
     },
   }
 }

@@ -136,3 +136,6 @@ class Tab {
 
 // How long each voice may take to die away, with the room's echo and the time that the ear needs.
 export const fadeSeconds = { Harp: 6, Chime: 8, Organ: 4 }
+
+// The quarter of a second that Escape or a hidden tab may take, and the time that the ear needs.
+export const stopSeconds = 1

@@ -26,10 +26,14 @@ class Tape {
     Object.assign(this, { samples, sampleRate })
   }
 
-  peak(from, to = Infinity) {
+  part(from, to) {
     const part = this.samples.subarray(from * this.sampleRate, to * this.sampleRate)
     assert(part.length > 0, `The tape has nothing from ${from} s to ${to} s.`)
-    return part.reduce((peak, sample) => Math.max(peak, Math.abs(sample)), 0)
+    return part
+  }
+
+  peak(from, to = Infinity) {
+    return this.part(from, to).reduce((peak, sample) => Math.max(peak, Math.abs(sample)), 0)
   }
 
   expectSoundAt(time) {
@@ -40,6 +44,18 @@ class Tape {
   expectSilenceFrom(time) {
     const peak = this.peak(time)
     assert(peak < 0.0001, `Expected silence from ${time} s, but the peak is ${peak}.`)
+  }
+
+  // This has as much of the other tape's sound as that has, whatever else it has too.
+  expectAllOf(other, from, to) {
+    const [mine, wanted] = [this.part(from, to), other.part(from, to)]
+    const overlap = samples => samples.reduce((sum, sample, i) => sum + sample * wanted[i], 0)
+    const share = overlap(mine) / overlap(wanted)
+    assert(share > 0.9, `From ${from} s to ${to} s, it has only ${share} of the sound.`)
+  }
+
+  minus(other) {
+    return new Tape(this.samples.map((sample, i) => sample - other.samples[i]), this.sampleRate)
   }
 
   // A sound that can be heard, and falls to a tenth from one moment to the next, ends with a click.

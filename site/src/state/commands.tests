@@ -130,6 +130,22 @@ test "Escape stops everything" {
   expect tab.attribute("Drift", "aria-pressed") == "false"
 }
 
+test "Escape stops the drone whichever control has the focus, and in the help" {
+  set_time_limit(120s)
+  tab = open_tab("/?angle=7/12&seeds=20&scale=7")
+  for tabs in 0..tab.count(css(`:is(button, input):not([tabindex="-1"])`)) {
+    tab.click("Drone")
+    for _ in 0..tabs { tab.press("tab") }
+    tab.press("escape")
+    expect still_held() == []
+  }
+
+  for button in ["Drone", "How it works"] { tab.click(button) }
+  expect still_held() == [130.8]
+  tab.press("escape")
+  expect still_held() == [] and tab.count(role(:dialog)) == 0
+}
+
 test "the help's chord is a major one, and opening the help doesn't leave it stuck" {
   tab = open_tab("/")
   tab.click("Piano")
