@@ -9,7 +9,7 @@ A seed head that you can play, for anyone who's curious about the notes between 
 
 A head has 1 to 400 seeds, and a turn has at most 360,000 parts. If your scale disappears as you turn the angle or remove seeds, the nearest in size that the head has enough seeds for stands in for it, and the smaller wins a tie. The typing keys go by position, and are labeled as on a US keyboard. On a phone held sideways, the whole flower stays in view while the controls scroll beside it.
 
-Seeds of one pitch are joined by a spoke. A press on a seed sounds that seed's key, and off the seeds, a press on a spoke sounds its own. In a head of more than 24 keys, the spokes are faint until they're played, so that the seeds and their spirals stand out. A press also sounds a key from the ground just beside it, except where that's beside a faint spoke and nearer to another key's seed than to its own. No tone that's sounding ends with a click. On a touch screen, the browser allows no sound until the first finger lifts, so a first strum sounds only the note that it ends on.
+Seeds of one pitch are joined by a spoke. A press on a seed sounds that seed's key, and off the seeds, a press on a spoke sounds its own. In a head of more than 24 keys, the spokes are faint until they're played, so that the seeds and their spirals stand out. A press also sounds a key from the ground just beside it, except where that's beside a faint spoke and nearer to another key's seed than to its own. On a touch screen, the browser allows no sound until the first finger lifts, so a first strum sounds only the note that it ends on.
 
 Where the spokes are faint, a moving finger starts a note only on a seed, as it's drawn, or on a petal. It keeps the key that it's holding while it stays on that key's seeds, on its spoke, which is wider while it's lit, or on the ground that a press would sound it from. Another key's seed takes over even where it lies on that spoke. With bold spokes or none, a moving finger sounds whatever a press would.
 
@@ -17,11 +17,12 @@ Each row of typing keys climbs the scale from left to right. If the scale has at
 
 ↑ and ↓ move the typing keys wherever the focus is, except in the fraction field and the help. A slider that you've clicked or tabbed to keeps ← and →, even with Shift, and Home and End. Once Enter has accepted a typed angle, all the keys work as on a fresh page, where ← and → nudge it by 0.01°.
 
-Hiding the tab stops everything, as Escape does, and coming back starts nothing. If the page only loses the focus and stays in view, it lets go of the notes that you're holding, and the drone, the drift and a scale or spiral that it's playing carry on.
+Escape, even in the help, or hiding the tab, stops everything. Within a quarter of a second, and with no click, the held notes, the drone, the tones that were ringing and the echo are gone for good. The next note sounds at once and in full, with its own echo, and coming back to the tab starts nothing. Lifting a finger or a key lets its tone ring out. If the page only loses the focus and stays in view, it lets go of the notes that you're holding in the same way, and the drone, the drift and a scale or spiral that it's playing carry on.
+
+No tone that's sounding ends with a click. The page's very first note swells in over a tenth of a second. So can a note that follows Escape, another note and Escape again, if all four come within a fifth of a second.
 
 ## Questions for the owner
 
-- **Should Escape, or hiding the tab, also cut off the tones that are ringing?** They're only released, so a chime takes about three more seconds to die away.
 - **Should 0.25 in the angle's field mean a quarter of a turn?** The field says "of a turn", but any number without a slash is read as degrees, so it gives 0.25°.
 - **Should typed degrees be exact?** They become the simplest fraction that's the same to three decimals. So 51.429 gives 1/7, but 0.1 gives 1/3583 and not 1/3600.
 - **Should equal scales go on the typing keys?** The spec offers only those with exactly two sizes of gap, so the piano's twelve notes aren't offered.
@@ -41,6 +42,7 @@ An angle is a pair of whole numbers, and so every pitch and gap is a whole numbe
 - **Among faint spokes, a moving finger starts no note but that of a seed or a petal that it's on.** And in any head, a finger that comes onto a seed is then holding its pitch (`stroke.stet`). Both are about one step of a stroke. Dividing a stroke into steps, which petal a point is on, when a key is kept, and that the page plays the answer, are only tested.
 - **A note's piano name and cents add up to its pitch,** to within half a cent, and it's never more than 50 cents from that name (`note.stet`). The twelve names, and writing the label, are only tested.
 - **No tone starts while the browser says that the tab is hidden** (`playing.stet`, `app.stet`).
+- **Stopping everything asks the synthesizer for silence, and starts no tone.** Nothing else asks for it (`commands.stet`, `app.stet`). That Escape and hiding the tab do stop everything, and the silence itself, are only tested.
 - **A note that's played in a visible tab asks the synthesizer for its own frequency, and no other** (`playing.stet`). The formula for that frequency, the drone's pitch and bending are only tested.
 - **Every tone that starts is listed, as held or as the drone.** A finger or a key that lets go releases its own tone and no other, letting go of everything releases all that are listed as held, and turning off the drone releases that (`playing.stet`). That a tone stays listed while others come and go, and that lifting a finger, Escape and leaving the page do let go, are only tested.
 
@@ -60,10 +62,10 @@ These are also **only tested**:
 
 Four scripts play the built site in Chromium, and **listen** to what it sends to the loudspeaker:
 
-- `test/sound.mjs` hears that each voice, a chord, the drone and a bent note are within a cent of their pitches, and that a released tone falls silent and its oscillator ends. The harp and the chime have to fade before they end.
+- `test/sound.mjs` hears that each voice, a chord, the drone and a bent note are within a cent of their pitches, and that a released tone falls silent and its oscillator ends. The harp and the chime have to fade before they end, and Escape has to end every oscillator.
 - `test/first_touch.mjs` hears that the notes of a first touch don't pile up while the browser allows no sound.
 - `test/leaving.mjs` hears that a hidden tab falls silent and coming back starts nothing, and that a page which only loses the focus lets go of the held notes and carries on with the rest. A frame takes the focus there, since another window can't in headless Chromium. It also hears that a note stops when the mouse is let go outside the window.
-- `test/stopping.mjs` records every sample, on a clock of its own. It hears that a tone of each voice fades before it ends, whether it's let go or cut short.
+- `test/stopping.mjs` records every sample, on a clock of its own. It hears that a tone of each voice fades before it ends, whether it's let go or cut short. It also hears that Escape and hiding the tab bring silence in time, with no click, and that the next note sounds as it would alone.
 
 Nothing checks how the voices sound beyond that, such as their timbre or their loudness.
 

@@ -26,6 +26,9 @@ with Speaker = Synth {}
 // These two start no tone in a hidden tab, and no handler or task goes around them.
 claim never uses Speaker.start except [playing.hold, playing.set_droning]
 
+// Anything else that ends a note lets it ring out.
+claim never uses Speaker.silence except [commands.hush]
+
 // A key or a button that's let go in another window is never reported, and would sound forever.
 task let_go_on_leaving {
   loop {

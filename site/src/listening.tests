@@ -8,6 +8,7 @@ pub Silent is Speaker {
   fn start(self, _id: Int, _hertz: F64, _voice: Voice) {}
   fn retune(self, _id: Int, _hertz: F64) {}
   fn release(self, _id: Int) {}
+  fn silence(self) {}
 }
 
 // The frequency of every tone so far.

@@ -13,4 +13,8 @@ pub port Speaker {
 
   // The tone rings on for as long as its voice does.
   release(id: Int)
+
+  // Every tone so far, and its echo, is gone within a quarter of a second. Later ones are
+  // untouched.
+  silence()
 }

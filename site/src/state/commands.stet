@@ -2,6 +2,7 @@
 import widgets/shortcuts { Command }
 import ../rules/head { Key }
 import ../rules/note { Note }
+import ../sound/speaker { Speaker }
 import ./autoplay
 import ./drift
 import ./playing
@@ -51,8 +52,9 @@ pub fn share_arrows(event: KeyEvent) {
 }
 
 pub fn hush() {
+  claim Speaker.silence called and Speaker.start never called
+
   autoplay.stop()
   drift.stop()
-  playing.set_droning(false)
-  playing.let_go_of_all()
+  playing.silence()
 }

@@ -76,6 +76,13 @@ pub fn let_go_of_all() {
   for _, one in replace(edit @held, Map()) { Speaker.release(one.id) }
 }
 
+// Stops even the tones that were let go, and are still ringing.
+pub fn silence() {
+  set_droning(false)
+  let_go_of_all()
+  Speaker.silence()
+}
+
 // Plays a note for someone who has no way to hold it.
 pub action tap(note: Note) {
   restart if running
