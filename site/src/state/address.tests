@@ -44,6 +44,11 @@ test "a link that's copied straight after a change has that change" {
   expect tab.is_visible("Copied a link to this tuning.")
 }
 
+test "a link's angle is read as a typed one is" {
+  tab = open_tab("/?angle={each("0.25", "90", "90%20%C2%B0")}")
+  expect tab.value("Fraction of a turn") == "1/4"
+}
+
 test "a damaged link opens the sunflower" {
   expect shown(open_tab("/?angle=1/0&seeds=401&scale=many")) == ["137.508°", "233", "13"]
 }

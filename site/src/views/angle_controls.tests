@@ -20,6 +20,30 @@ test "a typed fraction, or degrees, is shown in its lowest terms" {
   expect tab.texts(css("#degrees")) == ["90.000°"]
 }
 
+test "a number below 1 is a share of a turn, unless it has a degree sign" {
+  tab = open_tab("/?seeds=5")
+  for (typed, shown) in [
+    ("0.25", "1/4"),
+    ("0.618", "309/500"),
+    (".25", "1/4"),
+    ("0.999", "999/1000"),
+    ("0.142857", "1/7"),
+    ("137.5 °", "55/144"),
+    ("0.25°", "1/1438"),
+    ("1", "1/360"),
+    ("51.429", "1/7"),
+  ] {
+    tab.type("Fraction of a turn", typed)
+    tab.press("enter")
+    expect tab.value("Fraction of a turn") == shown
+  }
+
+  tab.type("Fraction of a turn", "-0.25")
+  tab.press("enter")
+  expect tab.texts(role(:alert)) == ["The angle has to be from nothing up to one full turn."]
+  expect tab.texts(css("#degrees")) == ["51.429°"]
+}
+
 test "a mistyped fraction changes nothing, and its advice goes when the angle next moves" {
   tab = open_tab("/")
   tab.type("Fraction of a turn", "3/0")
