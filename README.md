@@ -3,11 +3,19 @@
 A seed head that you can play, for anyone who's curious about the notes between a piano's keys. One turn is one octave, and each seed lies a fixed angle past the last, so its direction is its pitch. The page synthesizes its own sound.
 
 - **Strum** by dragging over the seeds or petals, with the mouse or several fingers. The buttons under the flower play its spirals or its scale for you. Shift+← and Shift+→ play the head's next key down or up from the last note, even if it's outside the scale.
-- **Turn the angle** with the outer ring, the slider or ← and →. You can also type a fraction such as 7/12, pick one of six angles, or let it drift. Notes that you're holding bend with it.
+- **Turn the angle** with the outer ring, the slider or ← and →. You can also type it as 7/12, 0.25 or 137.5°, pick one of six angles, or let it drift. Notes that you're holding bend with it.
 - **Pick a two-step scale** from the seed counts that the page has found. That many of the innermost seeds turn gold, grow petals and take over your typing keys, with middle C on the A key. ↑ and ↓ move the keys along the scale, and Escape stops everything.
 - **Copy link** shares the angle, the seed count and the scale. They also last through a reload, though how far a drift has turned is only kept when it stops or you change something.
 
 A head has 1 to 400 seeds, and a turn has at most 360,000 parts. If your scale disappears as you turn the angle or remove seeds, the nearest in size that the head has enough seeds for stands in for it, and the smaller wins a tie. The typing keys go by position, and are labeled as on a US keyboard. On a phone held sideways, the whole flower stays in view while the controls scroll beside it.
+
+A typed angle, or one in the page's address, has one of three forms:
+
+- **A fraction,** such as 7/12, is exact.
+- **A share of a turn** is a number from 0 up to, but not including, 1, with no degree sign. It's exact if it has at most 360,000 parts in its lowest terms, so 0.618 gives 309/500. Otherwise it's rounded as the same angle in degrees would be, so 0.142857 gives 1/7.
+- **Degrees** are a number from 1 to 360, or any up to 360 that has a degree sign, which may follow a space. They become the simplest fraction that's the same to three decimals. So the 51.429 that the page shows gives 1/7 again, and 0.1° gives 1/3583.
+
+Equal scales, such as the piano's twelve notes, aren't offered, since they have only one size of gap.
 
 Seeds of one pitch are joined by a spoke. A press on a seed sounds that seed's key, and off the seeds, a press on a spoke sounds its own. In a head of more than 24 keys, the spokes are faint until they're played, so that the seeds and their spirals stand out. A press also sounds a key from the ground just beside it, except where that's beside a faint spoke and nearer to another key's seed than to its own. On a touch screen, the browser allows no sound until the first finger lifts, so a first strum sounds only the note that it ends on.
 
@@ -21,17 +29,12 @@ Escape, even in the help, or hiding the tab, stops everything. Within a quarter 
 
 No tone that's sounding ends with a click. The page's very first note swells in over a tenth of a second. So can a note that follows Escape, another note and Escape again, if all four come within a fifth of a second.
 
-## Questions for the owner
-
-- **Should 0.25 in the angle's field mean a quarter of a turn?** The field says "of a turn", but any number without a slash is read as degrees, so it gives 0.25°.
-- **Should typed degrees be exact?** They become the simplest fraction that's the same to three decimals. So 51.429 gives 1/7, but 0.1 gives 1/3583 and not 1/3600.
-- **Should equal scales go on the typing keys?** The spec offers only those with exactly two sizes of gap, so the piano's twelve notes aren't offered.
-
 ## The rules
 
 An angle is a pair of whole numbers, and so every pitch and gap is a whole number of parts of an octave. These rules are **proved** for every angle and seed count:
 
 - **Every angle is in its lowest terms** (`angle.stet`). Reading a typed angle, and finding the fraction for a place on the dial, are only tested.
+- **A share of a turn that fits in 360,000 parts becomes exactly that angle** (`angle.stet`). Getting the share's digits from the text, and rounding any other, are only tested.
 - **Seeds with the same pitch merge into exactly one key.** Every seed is on a key of its own pitch, no two keys have the same pitch, and every key has a seed. Each seed begins a new key until every part of the turn has one (`head.stet`).
 - **The gaps always total one octave,** and none is empty (`head.stet`). So do the large and small steps that are counted for a scale (`scale.stet`).
 - **A two-step scale has exactly two sizes of gap.** No other kind of scale can be made. The search finds every seed count that gives one, in rising order, and no other count (`scale.stet`).

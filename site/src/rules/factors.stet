@@ -46,3 +46,16 @@ pub proof fn fewer_make_no_whole(top: Int, bottom: Int, count: Int) {
     }
   }
 }
+
+// No equal fraction has a smaller bottom than the one in lowest terms.
+pub proof fn no_smaller_bottom(top: Int, bottom: Int, common: Int, share: Int, parts: Int) {
+  require top >= 0 and bottom > 0 and common > 0 and parts > 0
+  require top % common == 0 and bottom % common == 0
+  require is_in_lowest_terms(top / common, bottom / common) and share * bottom == top * parts
+  claim bottom / common <= parts
+
+  if parts < bottom / common {
+    division_is_unique(parts * (top / common), bottom / common, share, 0)
+    fewer_make_no_whole(top / common, bottom / common, parts)
+  }
+}

@@ -44,6 +44,22 @@ test "a number below 1 is a share of a turn, unless it has a degree sign" {
   expect tab.texts(css("#degrees")) == ["51.429°"]
 }
 
+test "the advice and the help give all three ways to type an angle" {
+  tab = open_tab("/?seeds=5")
+  tab.type("Fraction of a turn", "a fifth")
+  tab.press("enter")
+  expect tab.texts(role(:alert))
+    == ["Type a fraction (7/12), a share of a turn (0.25) or degrees (137.5°)."]
+  tab.click("How it works")
+  for form in [
+    "a fraction such as 7/12",
+    "a share of a turn such as 0.25",
+    "degrees such as 137.5",
+  ] {
+    expect tab.has_text(role(:dialog), form)
+  }
+}
+
 test "a mistyped fraction changes nothing, and its advice goes when the angle next moves" {
   tab = open_tab("/")
   tab.type("Fraction of a turn", "3/0")

@@ -42,6 +42,11 @@ view Explanation() {
     "exactly in line with the first, so the two merge into one key."
   </p>
   <p>
+    <strong>"Type any angle. "</strong>
+    "Give a fraction such as 7/12, a share of a turn such as 0.25, or degrees such as 137.5. A "
+    "number below 1 is a share, unless you add the degree sign, as in 0.25°."
+  </p>
+  <p>
     <strong>"Some counts make scales. "</strong>
     "The gaps between the pitches never come in more than three sizes. At certain seed counts there "
     "are just two, like the tones and semitones of a piano's white keys. Pick one of those counts, "
