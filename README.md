@@ -19,7 +19,7 @@ Equal scales, such as the piano's twelve notes, aren't offered, since they have 
 
 Seeds of one pitch are joined by a spoke. A press on a seed sounds that seed's key, and off the seeds, a press on a spoke sounds its own. In a head of more than 24 keys, the spokes are faint until they're played, so that the seeds and their spirals stand out. A press also sounds a key from the ground just beside it, except where that's beside a faint spoke and nearer to another key's seed than to its own. On a touch screen, the browser allows no sound until the first finger lifts, so a first strum sounds only the note that it ends on.
 
-Where the spokes are faint, a moving finger starts a note only on a seed, as it's drawn, or on a petal. It keeps the key that it's holding while it stays on that key's seeds, on its spoke, which is wider while it's lit, or on the ground that a press would sound it from. Another key's seed takes over even where it lies on that spoke. With bold spokes or none, a moving finger sounds whatever a press would.
+Where the spokes are faint, a moving finger starts a note only on a seed, as it's drawn, or on a petal. It keeps the key that it's holding while it stays on that key's seeds, on its spoke, which is wider while it's lit, or on the ground that a press would sound it from. Another key's seed takes over even where it lies on that spoke. With bold spokes or none, a moving finger sounds whatever a press would. In any head, a petal sounds from its whole wedge of the ring, including beside its tip.
 
 Each row of typing keys climbs the scale from left to right. If the scale has at most ten notes, each row starts an octave above the one below, and otherwise it goes on from where that one ends. The A key can be moved a row at a time, from an octave below middle C to two above it, and goes back when the scale's size changes. A key that would be four octaves or more above middle C is blank.
 
@@ -42,7 +42,7 @@ An angle is a pair of whole numbers, and so every pitch and gap is a whole numbe
 - **The scale that you picked is kept while it's offered and has its seeds.** Otherwise the nearest that is stands in, the smaller wins a tie, and there's none only if no offered count fits the head (`scale.stet`). That the page passes in the right counts, and plays the answer, is only tested.
 - **Every typing key has just the note that's described above, or is blank just when that says.** A row skips no note of the scale, and every note can be brought onto the home row. After any move that's allowed, A plays, and no key is more than two octaves below middle C (`layout.stet`). Which key of your keyboard is which, exactly how far they may move, and that the page keeps to that, are only tested.
 - **A point on a seed finds a key of that seed's pitch,** whatever spokes run under it. Where seeds overlap, the one with the nearest center wins, and an exact tie is left open. Unless the spokes are bold, a point finds no other pitch than the nearest seed's, except on that key's spoke (`disc.stet`). Which heads have bold spokes is only tested. Where and how large the seeds are drawn, which point a finger is on, and how far that is from each seed or spoke, are only tested.
-- **Among faint spokes, a moving finger starts no note but that of a seed or a petal that it's on.** And in any head, a finger that comes onto a seed is then holding its pitch (`stroke.stet`). Both are about one step of a stroke. Dividing a stroke into steps, which petal a point is on, when a key is kept, and that the page plays the answer, are only tested.
+- **Among faint spokes, a moving finger starts no note but that of a seed or a petal that it's on.** And in any head, a finger that comes onto a seed, nearer to its center than to any other's, is then holding its pitch (`stroke.stet`). Both are about one step of a stroke. Dividing a stroke into steps, the distances, which petal a point is on, when a key is kept, and that the page plays the answer, are only tested.
 - **A note's piano name and cents add up to its pitch,** to within half a cent, and it's never more than 50 cents from that name (`note.stet`). The twelve names, and writing the label, are only tested.
 - **No tone starts while the browser says that the tab is hidden** (`playing.stet`, `app.stet`).
 - **Stopping everything asks the synthesizer for silence, and starts no tone.** Nothing else asks for it (`commands.stet`, `app.stet`). That Escape and hiding the tab do stop everything, and the silence itself, are only tested.
@@ -68,9 +68,9 @@ Four scripts play the built site in Chromium, and **listen** to what it sends to
 - `test/sound.mjs` hears that each voice, a chord, the drone and a bent note are within a cent of their pitches, and that a released tone falls silent and its oscillator ends. The harp and the chime have to fade before they end, and Escape has to end every oscillator.
 - `test/first_touch.mjs` hears that the notes of a first touch don't pile up while the browser allows no sound.
 - `test/leaving.mjs` hears that a hidden tab falls silent and coming back starts nothing, and that a page which only loses the focus lets go of the held notes and carries on with the rest. A frame takes the focus there, since another window can't in headless Chromium. It also hears that a note stops when the mouse is let go outside the window.
-- `test/stopping.mjs` records every sample, on a clock of its own. It hears that a tone of each voice fades before it ends, whether it's let go or cut short. It also hears that Escape and hiding the tab bring silence in time, with no click, and that the next note sounds as it would alone.
+- `test/stopping.mjs` records every sample, on a clock of its own. It hears that a tone of each voice fades before it ends, whether it's let go or cut short. It also hears that Escape and hiding the tab bring silence in time, with no click, that the next note sounds as it would alone, and that a strum across a full head doesn't clip.
 
-Nothing checks how the voices sound beyond that, such as their timbre or their loudness.
+Nothing checks how the voices sound beyond that, such as their timbre or how loud they seem.
 
 ## Working on it
 
