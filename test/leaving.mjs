@@ -9,7 +9,7 @@ import { fadeSeconds, openTab, stopSeconds, until } from "./tab.mjs"
 const pentatonic = "angle=7/12&seeds=28&scale=5"
 
 // In headless Chromium, every window has the focus. A frame can take it, though, and the browser
-// then sends the page the blur that it would for another window. Returns a function that comes back.
+// then sends the page the blur that it would for another window. Returns a way to come back.
 async function leaveForFrame(tab) {
   await tab.run(() => {
     const frame = document.documentElement.appendChild(document.createElement("iframe"))

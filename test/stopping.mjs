@@ -68,8 +68,8 @@ const ways = {
   },
 }
 
-// Each piece plays up to this time. Before about 2 s, Chromium runs even an idle limiter, which would
-// hide how a new one starts.
+// Each piece plays up to this time. Before about 2 s, Chromium runs even an idle limiter, which
+// would hide how a new one starts.
 const stop = 3
 
 const pieces = {

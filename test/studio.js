@@ -1,4 +1,4 @@
-// Runs in the page before its own code, and gives it a sound clock that only moves when a test says.
+// Runs in the page before its own code, and gives it a sound clock that only a test can move.
 // Chromium still makes the sound, but each sample is kept, and a busy machine can't shift any.
 {
   const sampleRate = 32_000

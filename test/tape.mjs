@@ -17,7 +17,8 @@ export async function record(test, query, play) {
   const tab = await openTab(test, query, studioScript)
   await play(tab, seconds => tab.run(seconds => studio.runTo(seconds), seconds))
   const { base64, sampleRate } = await tab.run(() => studio.finish())
-  return new Tape(new Float32Array(new Uint8Array(Buffer.from(base64, "base64")).buffer), sampleRate)
+  const bytes = new Uint8Array(Buffer.from(base64, "base64"))
+  return new Tape(new Float32Array(bytes.buffer), sampleRate)
 }
 
 // Times are in seconds.
