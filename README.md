@@ -5,7 +5,8 @@ A seed head that you can play, for anyone who's curious about the notes between 
 - **Strum** by dragging over the seeds or petals, with the mouse or several fingers. The buttons under the flower play its spirals or its scale for you. Shift+← and Shift+→ play the head's next key down or up from the last note, even if it's outside the scale.
 - **Turn the angle** with the outer ring, the slider or ← and →. You can also type it as 7/12, 0.25 or 137.5°, pick one of six angles, or let it drift. Notes that you're holding bend with it.
 - **Pick a two-step scale** from the seed counts that the page has found. That many of the innermost seeds turn gold, grow petals and take over your typing keys, with middle C on the A key. ↑ and ↓ move the keys along the scale, and Escape stops everything.
-- **Copy link** shares the angle, the seed count and the scale. They also last through a reload, though how far a drift has turned is only kept when it stops or you change something.
+- **Pick a mode** to make another of the scale's seeds home. Step through them with [ and ] or the buttons beside the scale, or go straight to one from the list. A chord that you're holding changes with it.
+- **Copy link** shares the angle, the seed count, the scale and the mode. They also last through a reload, though how far a drift has turned is only kept when it stops or you change something.
 
 A head has 1 to 400 seeds, and a turn has at most 360,000 parts. If your scale disappears as you turn the angle or remove seeds, the nearest in size that the head has enough seeds for stands in for it, and the smaller wins a tie. The typing keys go by position, and are labeled as on a US keyboard. On a phone held sideways, the whole flower stays in view while the controls scroll beside it.
 
@@ -28,6 +29,18 @@ Each row of typing keys climbs the scale from left to right. If the scale has at
 Escape, even in the help, or hiding the tab, stops everything. Within a quarter of a second, and with no click, the held notes, the drone, the tones that were ringing and the echo are gone for good. The next note sounds at once and in full, with its own echo, and coming back to the tab starts nothing. Lifting a finger or a key lets its tone ring out. If the page only loses the focus and stays in view, it lets go of the notes that you're holding in the same way, and the drone, the drift and a scale or spiral that it's playing carry on.
 
 No tone that's sounding ends with a click. The page's very first note swells in over a tenth of a second. So can a note that follows Escape, another note and Escape again, if all four come within a fifth of a second.
+
+## Modes
+
+A scale of N notes has N modes, and in mode K, seed K is **home**, which is marked. The whole head turns, with its spokes, spirals and petals, so that home points straight up and sounds middle C. Every seed's direction is still its pitch, and the same seeds are gold and keep their numbers. The ring, with its names and its knob, stays put.
+
+The typing keys, the ruler and the Scale button go up from home. The first Shift+← or Shift+→, the first sample of a voice and the spiral buttons begin on it too. If home is partway along a spiral, that spiral is played from there outward, and the next ones in full. The drone stays on its C. Changing the mode starts no note, stops neither a drift nor what the page is playing, and keeps any move made with ↑ and ↓.
+
+[ and ] are the two keys to the right of P, and work wherever the typing keys do. They and the buttons step once for each press, from the mode in use, and wrap round. A scale of five large steps (L) and two small (s) shows its mode's name, at any angle: LLLsLLs is Lydian, LLsLLLs Major, LLsLLsL Mixolydian, LsLLLsL Dorian, LsLLsLL Minor, sLLLsLL Phrygian and sLLsLLL Locrian.
+
+The mode that you picked is kept as the angle, the seeds and the scale change. While the scale has too few notes for it, the scale's last mode stands in. With no scale, seed 1 is home and the mode can't be changed. Piano and Mavila pick mode 2, and the other four angles pick mode 1. The address has the picked mode, as `&mode=2`, and leaves out mode 1. One that isn't a whole number from 1 to 400 is 1.
+
+Held notes bend with their seeds as the angle turns, so home stays still. When you step or go straight to another mode, a held note of the scale keeps its place, counted up from home, and its octave, and glides to its new pitch without sounding again. Any other is let go. If home moves for any other reason, they're all let go. A finger that the head has turned under keeps its note, or its silence, until it moves off the key or the open ground that's now beneath it. The readout follows a note that glides, and otherwise stays with its seed.
 
 ## The rules
 
