@@ -26,8 +26,8 @@ pub fn Angle.new(share: Int, parts: Parts) -> Angle {
   Angle { share: within_turn / common, parts: parts / common }
 }
 
-// A seed's direction in parts of a turn, which is also its pitch in parts of an octave. Seeds are
-// numbered from 0, at the center.
+// How far round a seed is from the first, in parts of a turn, which is also its pitch above that in
+// parts of an octave. Seeds are numbered from 0, at the center.
 pub fn Angle.pitch(self, seed: Int) -> Int {
   claim 0 <= result < @parts
   claim (seed * @share - result) % @parts == 0
@@ -53,7 +53,7 @@ pub proof fn pitches_repeat(angle: Angle, seed: Int) {
   division_is_unique(seed * angle.share, angle.parts, turns, angle.pitch(early))
 }
 
-// The same direction as a share of a turn, for drawing and for sound.
+// How far round a seed is from the first, as a share of a turn.
 pub fn Angle.turns_to(self, seed: Int) -> F64 { F64(@pitch(seed)) / F64(@parts) }
 
 // Rounds to the nearest tick.

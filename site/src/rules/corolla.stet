@@ -16,5 +16,5 @@ pub fn petal_at(scale: Scale, point: Point) -> Key? {
 }
 
 fn turns_apart(scale: Scale, key: Key, point: Point) -> F64 {
-  turns_between(scale.head.angle.turns_to(key.first_seed), point.direction()).abs()
+  turns_between(scale.head.turns_to(key.first_seed), point.direction()).abs()
 }

@@ -25,7 +25,7 @@ pub fn Disc.new(head: Head) -> Disc {
 
   spacing = radius / (F64(head.seed_count).sqrt() + 1.0)
   places = List.filled_by(head.seed_count, seed => {
-    Point.polar(head.angle.turns_to(seed), spacing * (F64(seed) + 0.5).sqrt())
+    Point.polar(head.turns_to(seed), spacing * (F64(seed) + 0.5).sqrt())
   })
 
   // Seeds shrink to show the spokes that they're on.
@@ -82,16 +82,16 @@ pub spec fn is_pressed(disc: Disc, seed: Int, point: Point) -> Bool {
 // seeds, and along the spoke that joins them.
 pub fn Disc.key_at(self, point: Point) -> Key? {
   claim every seed in 0..@places.size {
-    if is_pressed(self, seed, point) { result?.pitch == @head.angle.pitch(seed) }
+    if is_pressed(self, seed, point) { result?.pitch == @head.pitch(seed) }
   }
 
   // The page plays a key's first seed, so it isn't enough that its pitch is right.
-  claim if result is some(found) { @head.angle.pitch(found.first_seed) == found.pitch }
+  claim if result is some(found) { @head.pitch(found.first_seed) == found.pitch }
 
   // In a crowded head, only a spoke that's really under the point beats the nearest seed.
   claim if not has_bold_spokes(@head) and result is some(found) {
     every seed in 0..@places.size {
-      if is_nearest(self, seed, point) and found.pitch != @head.angle.pitch(seed) {
+      if is_nearest(self, seed, point) and found.pitch != @head.pitch(seed) {
         @distance(found, point) <= @faint_spoke_width() / 2.0
       }
     }
@@ -102,7 +102,7 @@ pub fn Disc.key_at(self, point: Point) -> Key? {
 
   // Faint spokes are so close together that any more reach would fill a spiral with their notes.
   near_key = try @head.keys.min_by(key => @distance(key, point))
-  has_room = has_bold_spokes(@head) or near_key.pitch == @head.angle.pitch(near_seed)
+  has_room = has_bold_spokes(@head) or near_key.pitch == @head.pitch(near_seed)
   reach = if has_room { @spacing } else { @faint_spoke_width() / 2.0 }
   if @distance(near_key, point) <= reach { near_key } else { none }
 }

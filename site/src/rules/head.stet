@@ -9,23 +9,25 @@ pub type SeedCount = Int where 1 <= it <= max_seeds
 // A key is all the seeds that have one pitch. They lie on a spoke, from the first out to the last.
 pub data Key { pitch: Int, first_seed: Int, last_seed: Int }
 
+// The head is turned so that its `home` seed points straight up, and sounds middle C.
 pub type Head {
   pub readonly angle: Angle,
   pub readonly seed_count: SeedCount,
+  pub readonly home: Int,
   pub readonly keys: List<Key>,
 }
-  // The keys start at the root and rise strictly, so no two have the same pitch.
-  claim @keys.size > 0 and @keys[0].pitch == 0
+  // The keys start at home and rise strictly, so no two have the same pitch.
+  claim @keys.size > 0 and @keys[0].pitch == 0 and @keys[0].first_seed == @home
   claim every high in 0..@keys.size {
     every low in 0..high { @keys[low].pitch < @keys[high].pitch }
   }
   // Every seed is on a key of its own pitch, and there's no key without a seed.
   claim every seed in 0..@seed_count {
-    any key in @keys { holds(key, @angle, seed) }
+    any key in @keys { holds(key, @angle, @home, seed) }
   }
   claim every key in @keys {
-    holds(key, @angle, key.first_seed)
-      and holds(key, @angle, key.last_seed)
+    holds(key, @angle, @home, key.first_seed)
+      and holds(key, @angle, @home, key.last_seed)
       and 0 <= key.first_seed
       and key.last_seed < @seed_count
   }
@@ -36,24 +38,39 @@ pub type Head {
     any key in @keys { key.first_seed == seed }
   }
 
-spec fn holds(key: Key, angle: Angle, seed: Int) -> Bool {
-  key.pitch == angle.pitch(seed) and key.first_seed <= seed <= key.last_seed
+spec fn holds(key: Key, angle: Angle, home: Int, seed: Int) -> Bool {
+  key.pitch == above(angle.pitch(seed), angle.pitch(home), angle.parts)
+    and key.first_seed <= seed <= key.last_seed
 }
 
-pub fn Head.new(angle: Angle, seed_count: SeedCount) -> Head {
-  claim result.angle == angle and result.seed_count == seed_count
+// How far up it is from `root` to `pitch`, going past the octave if need be.
+fn above(pitch: Int, root: Int, parts: Int) -> Int {
+  if pitch >= root { pitch - root } else { pitch - root + parts }
+}
 
-  var head = Head { angle, seed_count: 1, keys: [Key { pitch: 0, first_seed: 0, last_seed: 0 }] }
+// A seed's direction in parts of a turn, which is also its pitch above C in parts of an octave.
+pub fn Head.pitch(self, seed: Int) -> Int {
+  above(@angle.pitch(seed), @angle.pitch(@home), @angle.parts)
+}
+
+// The same direction as a share of a turn, for drawing and for sound.
+pub fn Head.turns_to(self, seed: Int) -> F64 { F64(@pitch(seed)) / F64(@angle.parts) }
+
+pub fn Head.new(angle: Angle, seed_count: SeedCount) -> Head {
+  claim result.angle == angle and result.seed_count == seed_count and result.home == 0
+
+  first = Key { pitch: 0, first_seed: 0, last_seed: 0 }
+  var head = Head { angle, seed_count: 1, home: 0, keys: [first] }
   while head.seed_count < seed_count { head.add_seed() }
   head
 }
 
 pub fn Head.add_seed(edit self) {
   require @seed_count < max_seeds
-  claim @angle == old @angle and @seed_count == old @seed_count + 1
+  claim @angle == old @angle and @seed_count == old @seed_count + 1 and @home == old @home
 
   seed = @seed_count
-  pitch = @angle.pitch(seed)
+  pitch = @pitch(seed)
   at = @keys.find_where(key => key.pitch >= pitch) else @keys.size
   if at < @keys.size and @keys[at].pitch == pitch {
     prove seed >= @angle.parts by {
@@ -69,8 +86,25 @@ pub fn Head.add_seed(edit self) {
   @seed_count += 1
 }
 
+// The same head, turned to another home.
+pub fn Head.turned_to(self, home: Int) -> Head {
+  require 0 <= home < @keys.size
+
+  start = @keys.find_where(key => key.first_seed == home) else panic("each early seed has a key")
+  keys = List.filled_by(@keys.size, i => {
+    key = @keys[wrapped(start + i, @keys.size)]
+    Key { ..key, pitch: above(key.pitch, @keys[start].pitch, @angle.parts) }
+  })
+
+  Head { angle: @angle, seed_count: @seed_count, home, keys }
+}
+
+fn wrapped(index: Int, size: Int) -> Int {
+  if index < size { index } else { index - size }
+}
+
 pub fn Head.key_of(self, seed: Int) -> Key? {
-  pitch = @angle.pitch(seed)
+  pitch = @pitch(seed)
   @keys.first_where(key => key.pitch == pitch)
 }
 
@@ -85,7 +119,7 @@ pub fn Head.key_below(self, pitch: Int) -> Key {
 
 pub fn Head.has_merged_seeds(self) -> Bool { @keys.size < @seed_count }
 
-// The gap from each key up to the next, in parts of an octave. The last one ends on the root, an
+// The gap from each key up to the next, in parts of an octave. The last one ends on home, an
 // octave up.
 pub fn Head.gaps(self) -> List<Int> {
   claim result.size == @keys.size
@@ -110,9 +144,9 @@ fn Head.pitch_at(self, index: Int) -> Int {
   if index == @keys.size { @angle.parts } else { @keys[index].pitch }
 }
 
-// An angle and a seed count settle the gaps, however the head was grown.
+// An angle, a seed count and a home settle the gaps, however the head was grown.
 pub proof fn same_seeds_same_gaps(a: Head, b: Head) {
-  require a.angle == b.angle and a.seed_count == b.seed_count
+  require a.angle == b.angle and a.seed_count == b.seed_count and a.home == b.home
   claim a.gaps() == b.gaps()
 
   same_members_sorted(a.keys.map(key => key.pitch), b.keys.map(key => key.pitch), (x, y) => x < y)

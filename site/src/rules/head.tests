@@ -43,3 +43,29 @@ test "a head has at most three sizes of gap all the way to 400 seeds" {
     expect Set.of(head.gaps()).size <= 3
   }
 }
+
+test "turned to its second seed, seven fifths are a major scale" {
+  head = Head(Angle(7, 12), 7).turned_to(1)
+  expect head.keys.map(key => key.pitch) == [0, 2, 4, 5, 7, 9, 11]
+  expect head.keys.map(key => key.first_seed) == [1, 3, 5, 0, 2, 4, 6]
+  expect head.gaps() == [2, 2, 1, 2, 2, 2, 1]
+}
+
+test "a turned head has a key for each pitch, counted from home" (
+  share: u8,
+  parts: FewParts,
+  count: FewSeeds,
+  picks: (u8, u8),
+) {
+  angle = Angle(share, parts)
+  plain = Head(angle, count)
+  home = Int(picks.0) % plain.keys.size
+  head = plain.turned_to(Int(picks.1) % plain.keys.size).turned_to(home)
+  pitches = List.filled_by(count, seed => ((seed - home) * angle.share).floor_mod(angle.parts))
+  expect List.filled_by(count, seed => head.pitch(seed)) == pitches
+  expect head.keys.map(key => key.pitch) == Set.of(pitches).keys().sorted()
+  for key in head.keys {
+    expect pitches.find(key.pitch) == key.first_seed
+    expect pitches.find_last_where(pitch => pitch == key.pitch) == key.last_seed
+  }
+}

@@ -55,7 +55,7 @@ spec fn steps_up(layout: Layout, place: Place) -> Int {
 
 // How far a note sounds above middle C, in parts of an octave.
 spec fn height(scale: Scale, note: Note) -> Int {
-  note.octave * scale.head.angle.parts + scale.head.angle.pitch(note.seed)
+  note.octave * scale.head.angle.parts + scale.head.pitch(note.seed)
 }
 
 pub fn Layout.note_at(self, place: Place) -> Note? {

@@ -1,7 +1,8 @@
 // How high a seed sounds, and what a pianist would call it.
 import ./angle { Angle }
+import ./head { Head }
 
-// The first seed is middle C.
+// The home seed is middle C.
 const root_hertz = 261.6256
 
 const cents_per_octave = 1200
@@ -14,8 +15,8 @@ pub const piano_names: List<Text> = [
 // Octave 0 is the head's own.
 pub data Note { seed: Int, octave: Int = 0 }
 
-pub fn Note.hertz(self, angle: Angle) -> F64 {
-  root_hertz * (F64(@octave) + angle.turns_to(@seed)).exp2()
+pub fn Note.hertz(self, head: Head) -> F64 {
+  root_hertz * (F64(@octave) + head.turns_to(@seed)).exp2()
 }
 
 // Gives a pitch or a gap, which is in the angle's parts, in hundredths of a piano's semitone.
@@ -23,17 +24,18 @@ pub fn cents(parts: Int, angle: Angle) -> F64 { F64(parts * cents_per_octave) / 
 
 pub data PianoKey { name: Text, cents_off: Int }
 
-pub fn Note.nearest_piano_key(self, angle: Angle) -> PianoKey {
+pub fn Note.nearest_piano_key(self, head: Head) -> PianoKey {
   claim -50 < result.cents_off <= 50
 
   // The name and the cents add up to the note's pitch, to within half a cent.
   claim any step in 0..=12 {
-    named = (100 * step + result.cents_off) * angle.parts
+    named = (100 * step + result.cents_off) * head.angle.parts
     result.name == piano_names[step % 12]
-      and 2 * (named - 1200 * angle.pitch(@seed)).abs() <= angle.parts
+      and 2 * (named - 1200 * head.pitch(@seed)).abs() <= head.angle.parts
   }
 
-  whole_cents = (2 * angle.pitch(@seed) * cents_per_octave + angle.parts) / (2 * angle.parts)
+  parts = head.angle.parts
+  whole_cents = (2 * head.pitch(@seed) * cents_per_octave + parts) / (2 * parts)
   semitones = (whole_cents + 49) / 100
   PianoKey { name: piano_names[semitones % 12], cents_off: whole_cents - 100 * semitones }
 }

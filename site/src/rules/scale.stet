@@ -43,18 +43,18 @@ pub fn Scale.size(self) -> Int { @head.keys.size }
 // Whether a seed has one of the scale's pitches, even if it's further out than the scale's own.
 pub fn Scale.has_pitch_of(self, seed: Int) -> Bool {
   require 0 <= seed < max_seeds
-  claim result == any key in @head.keys { key.pitch == @head.angle.pitch(seed) }
+  claim result == any key in @head.keys { key.pitch == @head.pitch(seed) }
 
   early = seed % @head.angle.parts
   proof pitches_repeat(@head.angle, seed)
-  prove every key in @head.keys { early < @size() or key.pitch != @head.angle.pitch(early) } by {
+  prove every key in @head.keys { early < @size() or key.pitch != @head.pitch(early) } by {
     if early >= @size() { early_pitches_differ(@head.angle, key.first_seed, early) }
   }
 
   early < @size()
 }
 
-// A degree counts the scale's notes up from middle C, and carries on into the other octaves.
+// A degree counts the scale's notes up from home, and carries on into the other octaves.
 pub fn Scale.note(self, degree: Int) -> Note {
   Note { seed: @head.keys[degree.floor_mod(@size())].first_seed, octave: degree.floor_div(@size()) }
 }

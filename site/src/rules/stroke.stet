@@ -65,8 +65,7 @@ pub fn held_after(disc: Disc, held: Int?, from: Spot, to: Spot) -> Int? {
 
 fn is_kept(disc: Disc, held: Int, spot: Spot) -> Bool {
   if not has_faint_spokes(disc.head) { return spot.pressed == held }
-  angle = disc.head.angle
-  if spot.pressed is some(seed) and angle.pitch(seed) == angle.pitch(held) { return true }
+  if spot.pressed is some(seed) and disc.head.pitch(seed) == disc.head.pitch(held) { return true }
 
   // Faint spokes can overlap, so a press on this one might have found another.
   spot.strummed is none and disc.is_on_held_spoke(held, spot.at)
@@ -80,7 +79,7 @@ pub proof fn no_stray_note(disc: Disc, scale: Scale?, held: Int?, from: Spot, to
   spec next = held_after(disc, held, from, spot_at(disc, scale, to))
   claim if next is some(started) and next != held {
     next == petal_seed_at(scale, to) or any seed in 0..disc.places.size {
-      disc.head.angle.pitch(seed) == disc.head.angle.pitch(started) and is_touched(disc, seed, to)
+      disc.head.pitch(seed) == disc.head.pitch(started) and is_touched(disc, seed, to)
     }
   }
 }
@@ -95,8 +94,8 @@ pub proof fn no_silent_seed(
   seed: Int,
 ) {
   require 0 <= seed < disc.places.size and is_pressed(disc, seed, to)
-  require from.strummed.map(other => disc.head.angle.pitch(other)) != disc.head.angle.pitch(seed)
+  require from.strummed.map(other => disc.head.pitch(other)) != disc.head.pitch(seed)
 
   claim held_after(disc, held, from, spot_at(disc, scale, to)) is some(next)
-    and disc.head.angle.pitch(next) == disc.head.angle.pitch(seed)
+    and disc.head.pitch(next) == disc.head.pitch(seed)
 }

@@ -37,7 +37,7 @@ pub fn press(event: KeyEvent) {
 
 // Goes on from the last note that was played, or starts at the root.
 fn play_next(key_after: fn(Int) -> Key) {
-  next = playing.latest.map(note => key_after(tuning.angle.pitch(note.seed)))
+  next = playing.latest.map(note => key_after(tuning.head.pitch(note.seed)))
   playing.tap(Note { seed: next?.first_seed else 0 })
 }
 

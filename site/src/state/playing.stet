@@ -25,14 +25,14 @@ pub live latest: Note? = if @last_played is some(note) and note.seed < tuning.se
 }
 
 live notes = @held.values().map(one => one.note)
-live pitches = @notes.map(note => tuning.angle.pitch(note.seed))
+live pitches = @notes.map(note => tuning.head.pitch(note.seed))
 
 // Seeds that share a pitch are one key, so they light up together.
-pub fn is_lit(seed: Int) -> Bool { @pitches.has(tuning.angle.pitch(seed)) }
+pub fn is_lit(seed: Int) -> Bool { @pitches.has(tuning.head.pitch(seed)) }
 
 pub fn is_held(note: Note) -> Bool {
-  pitch = tuning.angle.pitch(note.seed)
-  @notes.any(other => other.octave == note.octave and tuning.angle.pitch(other.seed) == pitch)
+  pitch = tuning.head.pitch(note.seed)
+  @notes.any(other => other.octave == note.octave and tuning.head.pitch(other.seed) == pitch)
 }
 
 pub fn note_of(holder: Holder) -> Note? { @held.get(holder)?.note }
@@ -44,13 +44,13 @@ fn start_tone(note: Note, in_voice: Voice) -> Int? {
 
   // The prover allows that a port's call changes vars, so the id is kept in a local.
   id = @tone_count
-  Speaker.start(id, note.hertz(tuning.angle), in_voice)
+  Speaker.start(id, note.hertz(tuning.head), in_voice)
   id
 }
 
 pub fn hold(holder: Holder, note: Note) {
   claim before Speaker.start(_, _, _) { last Window.is_visible() returned true }
-  claim before Speaker.start(_, hertz, _) { identical(hertz, note.hertz(tuning.angle)) }
+  claim before Speaker.start(_, hertz, _) { identical(hertz, note.hertz(tuning.head)) }
   claim Speaker.start called or Window.is_visible() returned false
 
   // A tone that wasn't listed, or lost its place in the list, could never be released.
@@ -112,5 +112,5 @@ pub fn set_droning(is_on: Bool) {
 task follow_angle {
   restart on tuning.angle
 
-  for _, one in @held { Speaker.retune(one.id, one.note.hertz(tuning.angle)) }
+  for _, one in @held { Speaker.retune(one.id, one.note.hertz(tuning.head)) }
 }

@@ -99,7 +99,7 @@ fn check_stroke(tab: BrowserTab, head: Head, from: Point, last_seed: Int) {
   expect heard()[pressed..].filter(hertz => not touched.has(hertz)) == []
 }
 
-fn hertz_of(head: Head, seed: Int) -> F64 { Note { seed }.hertz(head.angle).round_to(1) }
+fn hertz_of(head: Head, seed: Int) -> F64 { Note { seed }.hertz(head).round_to(1) }
 
 test "a press on a faint spoke sounds its key" {
   tab = open_head("9/25", 50)

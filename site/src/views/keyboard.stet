@@ -43,7 +43,7 @@ view Cap(place: Place) {
   live note = typing.note_at(place)
 
   if @note is some(note) {
-    piano_key = note.nearest_piano_key(tuning.angle)
+    piano_key = note.nearest_piano_key(tuning.head)
     <button
       class="cap plain"
       class.root={note.seed == 0}

@@ -42,7 +42,7 @@ pub view Petals(scale: Scale) {
     <g
       class="petal"
       class.lit={playing.is_lit(seed)}
-      transform="rotate({360.0 * scale.head.angle.turns_to(seed)})"
+      transform="rotate({360.0 * scale.head.turns_to(seed)})"
     >
       <path class="blade" d={@outline} fill="url(#petal-color)"/>
       <path class="crease" d={@crease}/>
@@ -61,7 +61,7 @@ pub view StepRing(scale: Scale) {
       r={disc.radius}
       pathLength={@angle.parts}
       stroke-dasharray="{gap} {@angle.parts}"
-      transform="rotate({360.0 * @angle.turns_to(scale.head.keys[i].first_seed) - 90.0})"
+      transform="rotate({360.0 * scale.head.turns_to(scale.head.keys[i].first_seed) - 90.0})"
     />
   }
   for seed in 0..scale.size() {
@@ -69,7 +69,7 @@ pub view StepRing(scale: Scale) {
       class="stud"
       cy={-disc.radius}
       r={min(7.0, 300.0 / F64(scale.size()))}
-      transform="rotate({360.0 * @angle.turns_to(seed)})"
+      transform="rotate({360.0 * scale.head.turns_to(seed)})"
     />
   }
 }

@@ -6,9 +6,9 @@ import ../state/tuning
 pub view Readout() {
   <p id="readout">
     if playing.latest is some(played) {
-      above_root = cents(tuning.angle.pitch(played.seed), tuning.angle).to_fixed(1)
-      hertz = played.hertz(tuning.angle).to_fixed(1)
-      <strong>{played.nearest_piano_key(tuning.angle).label()}</strong>
+      above_root = cents(tuning.head.pitch(played.seed), tuning.angle).to_fixed(1)
+      hertz = played.hertz(tuning.head).to_fixed(1)
+      <strong>{played.nearest_piano_key(tuning.head).label()}</strong>
       <span>"Seed {played.seed + 1} · {above_root}¢ above C · {hertz} Hz"</span>
     } else {
       <strong>"Drag over the seeds to play"</strong>
