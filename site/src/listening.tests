@@ -28,6 +28,18 @@ pub fn open_head(fraction: Str, seeds: Int) -> BrowserTab {
   tab
 }
 
+// Seven of the piano's fifths are gold, among 24 seeds.
+pub fn open_diatonic(mode: Int) -> BrowserTab {
+  open_tab("/?angle=7/12&seeds=24&scale=7&mode={mode}")
+}
+
+// Presses a typing key for each letter, and returns what they sound.
+pub fn typed(tab: BrowserTab, letters: Str) -> List<F64> {
+  before = heard().size
+  for letter in letters.chars { tab.press("{letter}") }
+  heard()[before..]
+}
+
 pub fn set_head(tab: BrowserTab, fraction: Str, seeds: Int) {
   tab.type("Fraction of a turn", fraction)
   tab.press("enter")

@@ -12,7 +12,7 @@ const reach = 0.7 * width
 pub fn is_on_dial(point: Point) -> Bool { (point.radius() - radius).abs() <= reach }
 
 // The outermost seed moves hundreds of times as far as the angle does. Gearing the dial to that
-// seed makes the rim of the head follow the finger, and the spirals bend smoothly.
+// seed makes the spirals bend smoothly, and in mode 1 the rim of the head follows the finger.
 pub fn geared_seed(seed_count: SeedCount) -> Int { max(seed_count - 1, 1) }
 
 // `spare_ticks` keeps what's too small to have turned the angle yet, so that a slow drag adds up.

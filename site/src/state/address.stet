@@ -2,11 +2,12 @@
 import router
 import ../rules/angle { Angle }
 import ../rules/head { SeedCount }
+import ../rules/mode { Mode }
 import ../rules/preset { Preset }
 
 const usual_seed_count = 233
 
-pub data Setting { angle: Angle, seed_count: SeedCount, scale_size: SeedCount }
+pub data Setting { angle: Angle, seed_count: SeedCount, scale_size: SeedCount, mode: Mode }
 
 // Anything that's missing or makes no sense is as it is in a real sunflower.
 pub fn setting() -> Setting {
@@ -14,13 +15,21 @@ pub fn setting() -> Setting {
     angle: Angle.parse(router.query("angle") else "") catch _ { Preset.sunflower.angle() },
     seed_count: count_named("seeds") else usual_seed_count,
     scale_size: count_named("scale") else Preset.sunflower.size,
+    mode: count_named("mode") else 1,
   }
 }
 
 fn count_named(name: Str) -> SeedCount? { SeedCount.of(try router.query(name)?.to_int()) }
 
 pub fn show(wanted: Setting) {
-  if wanted == setting() { return }
-  Setting { angle, seed_count, scale_size } = wanted
-  router.replace("?angle={angle.share}/{angle.parts}&seeds={seed_count}&scale={scale_size}")
+  Setting { angle, seed_count, scale_size, mode } = wanted
+
+  // Mode 1 is left out, even if the page was opened with it, or with nonsense that's read as 1.
+  if wanted == setting() and (mode > 1 or router.query("mode") is none) { return }
+  (share, parts) = (angle.share, angle.parts)
+  if mode > 1 {
+    router.replace("?angle={share}/{parts}&seeds={seed_count}&scale={scale_size}&mode={mode}")
+  } else {
+    router.replace("?angle={share}/{parts}&seeds={seed_count}&scale={scale_size}")
+  }
 }

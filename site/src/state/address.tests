@@ -1,6 +1,8 @@
 import test_tabs { BrowserTab, css, open_tab, wait }
+import ../listening { Silent, typed }
+import ../sound/speaker { Speaker }
 
-with test_tabs
+with test_tabs, Speaker = Silent {}
 
 fn shown(tab: BrowserTab) -> List<Text> {
   tab.texts(css("#degrees, #seed-count, .counts [aria-pressed=true]"))
@@ -55,6 +57,22 @@ test "a damaged link opens the sunflower" {
 
 test "a link can't choose a scale that has three step sizes" {
   expect shown(open_tab("/?angle=7/12&seeds=6&scale=6")) == ["210.000°", "6", "5"]
+}
+
+test "a mode that's missing, or isn't a whole number from 1 to 400, is 1, and is left out" {
+  mode = each("", "&mode=1", "&mode=0", "&mode=401", "&mode=x", "&mode=2.5", "&mode=-2", "&mode=")
+  tab = open_tab("/?angle=7/12&seeds=24&scale=7{mode}")
+  expect typed(tab, "f") == [370.0]
+  tab.click("Copy link")
+  expect (tab.copied() else "").ends_with("/?angle=7/12&seeds=24&scale=7")
+}
+
+test "the address keeps the picked mode while another stands in" {
+  tab = open_tab("/?angle=7/12&seeds=24&scale=7&mode=400")
+  tab.type("Seeds", "5")
+  wait(1s)
+  expect tab.address() == "/?angle=7/12&seeds=5&scale=7&mode=400"
+  expect typed(tab, "asdfg") == [261.6, 311.1, 349.2, 415.3, 466.2]
 }
 
 type Change = drift | preset | typed_angle | nudge | seeds | scale

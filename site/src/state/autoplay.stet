@@ -41,9 +41,11 @@ fn run_up_and_down() {
   }
 }
 
+// This begins on home, which may be partway along its arm.
 fn strum_each_arm() {
-  @arm = 0
-  var along = 0
+  arm_count = @family?.arm_count else return
+  @arm = tuning.home % arm_count
+  var along = tuning.home / arm_count
   while @family is some(family) {
     if family.arm(@arm).get(along) is some(seed) {
       await sound(Note { seed }, 140ms)

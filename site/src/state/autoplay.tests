@@ -1,5 +1,5 @@
-import test_tabs { css, wait }
-import ../listening { Silent, heard, open_head, still_held }
+import test_tabs { css, open_tab, wait }
+import ../listening { Silent, heard, open_diatonic, open_head, still_held }
 import ../sound/speaker { Speaker }
 
 with test_tabs, Speaker = Silent {}
@@ -50,4 +50,18 @@ test "playing stops when there's nothing left to play" {
   tab.type("Seeds", "28")
   wait(1s)
   expect heard() == [261.6] and still_held() == []
+}
+
+test "Scale runs up from home" {
+  open_diatonic(2).click("Scale")
+  wait(10s)
+  rising: List<F64> = [261.6, 293.7, 329.6, 349.2, 392.0, 440.0, 493.9]
+  expect heard() == rising + [523.3] + rising.reversed()
+}
+
+test "the spirals begin on home, even partway along one, and the next is played in full" {
+  // Seed 7 is the second of its five. The next spiral begins with seed 3.
+  open_tab("/?angle=7/12&seeds=24&scale=7&mode=7").click("5 falling spirals")
+  wait(1s)
+  expect heard() == [261.6, 493.9, 466.2, 440.0, 415.3, 392.0]
 }

@@ -35,10 +35,10 @@ pub fn press(event: KeyEvent) {
   }
 }
 
-// Goes on from the last note that was played, or starts at the root.
+// Goes on from the last note that was played, or starts at home.
 fn play_next(key_after: fn(Int) -> Key) {
   next = playing.latest.map(note => key_after(tuning.head.pitch(note.seed)))
-  playing.tap(Note { seed: next?.first_seed else 0 })
+  playing.tap(Note { seed: next?.first_seed else tuning.home })
 }
 
 // A slider calls this. It keeps ← and →, which then run no command, and gives up ↑ and ↓. Those

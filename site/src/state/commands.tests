@@ -1,5 +1,5 @@
 import test_tabs { BrowserTab, css, open_tab, role, wait }
-import ../listening { Silent, heard, still_held }
+import ../listening { Silent, heard, open_diatonic, still_held }
 import ../sound/speaker { Speaker }
 
 with test_tabs, Speaker = Silent {}
@@ -107,6 +107,15 @@ test "the keyboard alone can play the piano's F, which is in none of its scales"
   wait(1s)
   expect heard() == [329.6, 349.2] and still_held() == []
   expect tab.texts(css("#readout > *")) == ["F", "Seed 12 · 500.0¢ above C · 349.2 Hz"]
+}
+
+test "Shift and an arrow begin on home, and go round from there" {
+  tab = open_diatonic(2)
+  for key in [each("shift+right", "shift+left"), "shift+left", "shift+right", "shift+right"] {
+    tab.press(key)
+  }
+
+  expect heard() == [261.6, 493.9, 261.6, 277.2]
 }
 
 type Few = Int where 1 <= it <= 8

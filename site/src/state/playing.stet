@@ -94,10 +94,10 @@ pub action tap(note: Note) {
 
 pub fn choose_voice(chosen: Voice) {
   @voice = chosen
-  tap(@latest else Note { seed: 0 })
+  tap(@latest else Note { seed: tuning.home })
 }
 
-// The drone is the root, an octave down. An odd interval is much easier to hear against it.
+// The drone is middle C, an octave down. An odd interval is much easier to hear against it.
 pub fn set_droning(is_on: Bool) {
   claim before Speaker.start(_, _, _) { last Window.is_visible() returned true }
   claim if old @drone_id is some(sounding) { Speaker.release(sounding) called }
@@ -106,7 +106,7 @@ pub fn set_droning(is_on: Bool) {
   claim every call in Speaker.start.calls { @drone_id == call.args.id }
 
   if @drone_id is some(id) { Speaker.release(id) }
-  @drone_id = if is_on { start_tone(Note { seed: 0, octave: -1 }, :organ) } else { none }
+  @drone_id = if is_on { start_tone(Note { seed: tuning.home, octave: -1 }, :organ) } else { none }
 }
 
 task follow_angle {

@@ -57,6 +57,17 @@ test "a strum along a spiral sounds its seeds, and not the faint spokes that it 
   expect heard() == [279.3, 272.1, 265.1, 516.5, 503.1, 490.1]
 }
 
+test "so does one in another mode" {
+  tab = open_tab("/?angle=31/53&seeds=233&scale=7&mode=4")
+  places = Disc(Head(Angle(31, 53), 233).turned_to(3)).places
+  press_flower(tab, places[60].x, places[60].y)
+  for number in [90, 119, 148, 177, 206] {
+    tab.point_at(flower(), places[number - 1].x, places[number - 1].y)
+  }
+
+  expect heard() == [331.1, 322.5, 314.2, 306.1, 298.2, 290.5]
+}
+
 test "a falling spiral of a full head only falls" {
   strum(Head(Angle(69, 305), 400), List.filled_by(16, i => 61 + 22 * i))
   notes = heard()

@@ -2,6 +2,7 @@
 import ../rules/angle { Angle }
 import ../rules/disc { Disc }
 import ../rules/head { Head, SeedCount, max_seeds }
+import ../rules/mode as modes { Mode }
 import ../rules/preset { Preset }
 import ../rules/scale as scales { Scale }
 import ../rules/spirals
@@ -16,9 +17,17 @@ pub var seed_count: SeedCount = address.setting().seed_count
 // Scales come and go as the angle turns, so the one in use is whichever is nearest to this size.
 var wanted_size: SeedCount = address.setting().scale_size
 
-pub live setting = Setting { angle: @angle, seed_count: @seed_count, scale_size: @wanted_size }
+// This too is kept while a smaller scale has no such mode.
+var wanted_mode: Mode = address.setting().mode
 
-pub live head = Head(@angle, @seed_count)
+pub live setting = Setting {
+  angle: @angle,
+  seed_count: @seed_count,
+  scale_size: @wanted_size,
+  mode: @wanted_mode,
+}
+
+pub live head = Head(@angle, @seed_count).turned_to(@home)
 pub live disc = Disc(@head)
 pub live families = spirals.families(@head)
 
@@ -26,8 +35,15 @@ pub live two_step_counts = scales.two_step_counts(@angle, max_seeds)
 
 pub live scale_size: SeedCount? = scales.nearest_count(@two_step_counts, @seed_count, @wanted_size)
 
+pub live mode = modes.mode_in_use(@wanted_mode, @scale_size)
+pub live home = modes.home_of(@mode)
+
 // The scale is made of the head's innermost seeds.
-pub live scale: Scale? = if @scale_size is some(size) { Scale.of(Head(@angle, size)) } else { none }
+pub live scale: Scale? = if @scale_size is some(size) {
+  Scale.of(Head(@angle, size).turned_to(@home))
+} else {
+  none
+}
 
 pub fn is_in_scale(seed: Int) -> Bool { @scale?.has_pitch_of(seed) else false }
 

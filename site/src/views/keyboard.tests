@@ -1,5 +1,5 @@
 import test_tabs { BrowserTab, css, open_tab, wait }
-import ../listening { Silent, heard, open_head, still_held }
+import ../listening { Silent, heard, open_diatonic, open_head, still_held, typed }
 import ../sound/speaker { Speaker }
 
 with test_tabs, Speaker = Silent {}
@@ -112,4 +112,15 @@ test "the typing keys light just the pitch that's sounding" (share: u8, parts: F
     expect Set.of(tab.texts(css(".down .note"))) == Set.of(in_scale)
     wait(140ms)
   }
+}
+
+test "the keys, their labels and highlights, and the ruler all go up from home" {
+  tab = open_diatonic(2)
+  expect typed(tab, "asdfghjk") == [261.6, 293.7, 329.6, 349.2, 392.0, 440.0, 493.9, 523.3]
+  expect tab.texts(css(".caps:nth-child(3) .cap"))[..4] == ["A C", "S D", "D E", "F F"]
+  expect tab.texts(css(".caps:nth-child(3) .root")) == ["A C", "K C"]
+  expect tab.name_of(css(".ruler"))
+    == "The steps up from C: large, large, small, large, large, large, small"
+  tab.key_down("f")
+  expect tab.texts(css(".down .legend")) == ["F"] and tab.count(css(".step.lit:nth-child(4)")) == 1
 }

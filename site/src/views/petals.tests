@@ -1,5 +1,5 @@
 import test_tabs { css, open_tab }
-import ../listening { Silent, open_head, press_flower, still_held }
+import ../listening { Silent, open_diatonic, open_head, press_flower, still_held }
 import ../sound/speaker { Speaker }
 
 with test_tabs, Speaker = Silent {}
@@ -41,4 +41,17 @@ test "a large scale has as many notes, petals and gold seeds as its button says"
   tab = open_tab("/?angle=1/400&seeds=400&scale=399")
   expect tab.texts(css("#scale-size, .counts [aria-pressed=true]")) == ["399 notes", "399"]
   expect tab.count(css(".petal")) == 399 and tab.count(css(".seed.in-scale")) == 399
+}
+
+test "the petals and the rim turn with the head" {
+  tab = open_diatonic(2)
+  for degrees in [0, 60, 120, 150, 210, 270, 330] {
+    expect tab.count(css(":is(.petal, .stud)[transform='rotate({degrees})']")) == 2
+  }
+
+  // The small steps start at four o'clock and at eleven.
+  expect tab.count(css(`.arc.step-small:is([transform="rotate(30)"], [transform="rotate(240)"])`))
+    == 2
+  press_flower(tab, 180.0, 311.8)
+  expect still_held() == [349.2] and tab.attribute(css(".petal.lit"), "transform") == "rotate(150)"
 }

@@ -1,4 +1,4 @@
-import test_tabs { css }
+import test_tabs { css, open_tab }
 import ../listening { Silent, flower, heard, open_head, press_flower }
 import ../sound/speaker { Speaker }
 
@@ -35,4 +35,13 @@ test "the piano's notes go clockwise from C at the top" {
   tab = open_head("1/4", 9)
   expect tab.texts(css(`.ring text[y="-468"]`)) == ["C"]
   expect tab.texts(css(`.ring text[x="468"]`)) == ["E♭"]
+}
+
+test "in any mode, the ring turns the angle just as far, and the knob stays under the hand" {
+  tab = open_tab("/?angle=1/4&seeds=101&scale=3&mode=3")
+  press_flower(tab, 0.0, -468.0)
+  tab.point_at(flower(), 468.0, 0.0)
+  expect tab.texts(css("#degrees")) == ["90.900°"]
+    and tab.texts(css(`.ring text[y="-468"]`)) == ["C"]
+  expect tab.attribute(css(".knob"), "transform") == "rotate(90) translate(0 -468)"
 }

@@ -1,5 +1,5 @@
 import test_tabs { open_tab, wait }
-import ../listening { Silent, heard, still_held }
+import ../listening { Silent, heard, open_diatonic, still_held }
 import ../sound/speaker { Speaker }
 
 with test_tabs, Speaker = Silent {}
@@ -23,4 +23,10 @@ test "the drone holds a low C under the other notes, until it's pressed again" {
   expect still_held() == [130.8] and Speaker.start.calls[0].args.voice == :organ
   tab.click("Drone")
   expect heard() == [130.8, 261.6] and still_held() == []
+}
+
+test "a voice's first sample, and the drone, are C in any mode" {
+  tab = open_diatonic(2)
+  for button in ["Organ", "Drone"] { tab.click(button) }
+  expect heard() == [261.6, 130.8]
 }
