@@ -22,6 +22,15 @@ pub fn still_held() -> List<F64> {
     .map(call => call.args.hertz.round_to(1))
 }
 
+// What those tones sound now, after any bends and glides.
+pub fn now_sounding() -> List<F64> {
+  released = Speaker.release.calls.map(call => call.args.id)
+  Speaker.start.calls.filter(call => not released.has(call.args.id)).map(start => {
+    bend = Speaker.retune.calls.last_where(call => call.args.id == start.args.id)
+    (bend?.args.hertz else start.args.hertz).round_to(1)
+  })
+}
+
 pub fn open_head(fraction: Str, seeds: Int) -> BrowserTab {
   tab = open_tab("/")
   set_head(tab, fraction, seeds)

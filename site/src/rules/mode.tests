@@ -1,6 +1,6 @@
 import ./angle { Angle, Parts }
 import ./head { Head }
-import ./scale { Scale, two_step_counts }
+import ./scale { two_step_counts }
 
 test mode_in_use {
   2, 7     => 2
@@ -8,6 +8,22 @@ test mode_in_use {
   7, 5     => 5
   400, 399 => 399
   2, none  => 1
+}
+
+test stepped {
+  2, 1, 7    => 3
+  7, 1, 7    => 1
+  1, -1, 7   => 7
+  1, -1, 399 => 399
+}
+
+test "a third stays a third from major to minor, on any seed of its key and in any octave" {
+  head = Head(Angle(7, 12), 7)
+  major = Scale.of(head.turned_to(1)) else panic("it has two steps")
+  minor = Scale.of(head.turned_to(4)) else panic("it has two steps")
+  octave = each(-2, 0, 3)
+  expect carried(Note { seed: each(5, 17), octave }, major, minor) == Note { seed: 1, octave }
+  expect carried(Note { seed: each(7, 23), octave }, major, minor) is none
 }
 
 test "every mode has mode 1's gaps in the same order, and its gold seeds" (

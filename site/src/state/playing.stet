@@ -1,4 +1,5 @@
 // The notes that are being held. Everything that plays one comes through here.
+import ../rules/mode as modes { Mode }
 import ../rules/note { Note }
 import ../sound/speaker { Speaker, Voice }
 import ./tuning
@@ -6,7 +7,8 @@ import ./tuning
 // Each holder has one note at a time, and only it can let go of that.
 pub type Holder = pointer(Int) | typing(Text) | tap | autoplay
 
-data Held { id: Int, note: Note }
+// `home` is the seed that was home when the note began, or was last carried to another mode.
+data Held { id: Int, note: Note, home: Int }
 
 var held = Map<Holder, Held>()
 var drone_id: Int? = none
@@ -59,7 +61,7 @@ pub fn hold(holder: Holder, note: Note) {
 
   let_go(holder)
   id = start_tone(note, @voice) else return
-  @held[holder] = Held { id, note }
+  @held[holder] = Held { id, note, home: tuning.home }
   @last_played = note
 }
 
@@ -109,8 +111,35 @@ pub fn set_droning(is_on: Bool) {
   @drone_id = if is_on { start_tone(Note { seed: tuning.home, octave: -1 }, :organ) } else { none }
 }
 
-task follow_angle {
-  restart on tuning.angle
+pub fn step_mode(steps: Int) {
+  if tuning.scale_size is some(size) { change_mode(modes.stepped(tuning.mode, steps, size)) }
+}
 
-  for _, one in @held { Speaker.retune(one.id, one.note.hertz(tuning.head)) }
+// Each held note of the scale keeps its place in it. `follow_tuning` then lets go of the rest.
+pub fn change_mode(mode: Mode) {
+  from = tuning.scale else return
+  tuning.choose_mode(mode)
+  to = tuning.scale else panic("a scale has all of its modes")
+  if @last_played is some(last) and @notes.has(last) {
+    @last_played = modes.carried(last, from, to) else last
+  }
+
+  for _, edit one in @held {
+    if one.home == from.head.home and modes.carried(one.note, from, to) is some(note) {
+      one = Held { id: one.id, note, home: to.head.home }
+    }
+  }
+}
+
+// A held note bends with its seed, unless home has moved and left it behind.
+task follow_tuning {
+  restart on tuning.angle, tuning.home
+
+  for holder, one in copy @held {
+    if one.home == tuning.home {
+      Speaker.retune(one.id, one.note.hertz(tuning.head))
+    } else {
+      let_go(holder)
+    }
+  }
 }

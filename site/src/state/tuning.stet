@@ -69,3 +69,6 @@ pub fn choose_scale(size: SeedCount) {
   @wanted_size = size
   @seed_count = max(@seed_count, size)
 }
+
+// This alone would let go of the held notes. `playing.change_mode` brings them along.
+pub fn choose_mode(chosen: Mode) { @wanted_mode = chosen }

@@ -1,4 +1,4 @@
-// Plays the chosen scale from the typing keys.
+// Plays the chosen scale from the typing keys, and steps through its modes.
 import ../rules/layout as layouts { Layout, Place }
 import ../rules/note { Note }
 import ./playing
@@ -23,10 +23,22 @@ pub fn shift_by(rows: Int) {
   if can_shift_by(rows) { @shift += rows }
 }
 
+// These are the two keys to the right of P.
+table mode_steps(code: Str) -> Int? {
+  "BracketLeft"  => -1
+  "BracketRight" => 1
+  else           => none
+}
+
 pub fn press(event: KeyEvent) {
   // A Mac doesn't report keys that come up while Command is down.
   if event.meta { playing.let_go_of_all() }
   if event.in_text_field or event.ctrl or event.alt or event.meta { return }
+  if mode_steps(event.code) is some(steps) {
+    event.prevent_default()
+    if not event.repeat { playing.step_mode(steps) }
+  }
+
   place = layouts.place_of(event.code) else return
   event.prevent_default()
   if not event.repeat and note_at(place) is some(note) { playing.hold(:typing(event.code), note) }
