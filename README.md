@@ -40,7 +40,7 @@ The typing keys, the ruler and the Scale button go up from home. The first Shift
 
 The mode that you picked is kept as the angle, the seeds and the scale change. While the scale has too few notes for it, the scale's last mode stands in. With no scale, seed 1 is home and the mode can't be changed. Piano and Mavila pick mode 2, and the other four angles pick mode 1. The address has the picked mode, as `&mode=2`, and leaves out mode 1. One that isn't a whole number from 1 to 400 is 1.
 
-Held notes bend with their seeds as the angle turns, so home stays still. When you step or go straight to another mode, a held note of the scale keeps its place, counted up from home, and its octave, and glides to its new pitch without sounding again. Any other is let go. If home moves for any other reason, they're all let go. A finger that the head has turned under keeps its note, or its silence, until it moves off the key or the open ground that's now beneath it. The readout follows a note that glides, and otherwise stays with its seed.
+Held notes bend with their seeds as the angle turns, so home stays still. When you step or go straight to another mode, a held note of the scale keeps its place, counted up from home, and its octave, and glides to its new pitch without sounding again. Any other is let go. If home moves for any other reason, they're all let go. A finger that the head has turned under keeps its note, or its silence, until it moves onto something other than what's now beneath it. The readout follows a note that glides, and otherwise stays with its seed.
 
 ## The rules
 

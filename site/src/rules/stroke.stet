@@ -15,6 +15,10 @@ const finest_step = 0.33
 // one that a moving finger does.
 pub data Spot { at: Point, pressed: Int?, strummed: Int? }
 
+pub fn Spot.is_like(self, other: Spot) -> Bool {
+  @pressed == other.pressed and @strummed == other.strummed
+}
+
 pub fn spot_at(disc: Disc, scale: Scale?, at: Point) -> Spot {
   if disc.key_at(at) is some(key) {
     // A spiral crosses many faint spokes, and their notes would bury its own.
@@ -48,8 +52,7 @@ pub fn spots_along(disc: Disc, scale: Scale?, from: Spot, to: Point) -> List<Spo
 
 // Where the key changes, others may lie in between, so this looks in each half.
 fn spots_up_to(disc: Disc, scale: Scale?, from: Spot, to: Spot) -> List<Spot> {
-  is_alike = from.pressed == to.pressed and from.strummed == to.strummed
-  if is_alike or from.at.distance_to(to.at) <= finest_step { return [to] }
+  if from.is_like(to) or from.at.distance_to(to.at) <= finest_step { return [to] }
   middle = spot_at(disc, scale, from.at.toward(to.at, 0.5))
   spots_up_to(disc, scale, from, middle) + spots_up_to(disc, scale, middle, to)
 }

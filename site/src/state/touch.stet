@@ -6,8 +6,8 @@ import ../rules/stroke { Spot }
 import ./playing
 import ./tuning
 
-// Where a gesture begins decides which kind it is.
-type Gesture = strum(Spot) | twist(Twist)
+// Where a gesture begins decides which kind it is. A strum rests when the head turns under it.
+type Gesture = strum(Spot) | rest(Spot) | twist(Twist)
 
 var gestures = Map<Int, Gesture>()
 
@@ -28,6 +28,13 @@ pub fn move(pointer: Int, to: Point) {
       spots = stroke.spots_along(tuning.disc, tuning.scale, from, to)
       :strum(play_through(pointer, from, spots))
     }
+    :rest(from) => {
+      spots = stroke.spots_along(tuning.disc, tuning.scale, from, to)
+      match spots.find_where(spot => not spot.is_like(from)) {
+        some(left) => :strum(play_through(pointer, from, spots[left..]))
+        none => :rest(spots.last() else from)
+      }
+    }
     :twist(twist) => :twist(turn(twist, to))
   }
 }
@@ -39,6 +46,17 @@ pub fn lift(pointer: Int) {
 
 pub fn lift_all() {
   for pointer in @gestures.keys() { lift(pointer) }
+}
+
+// No finger is quite still, and its next tremor would sound whichever key had come beneath it.
+task rest_when_home_moves {
+  restart on tuning.home
+
+  for _, edit gesture in @gestures {
+    if gesture is :strum(spot) | :rest(spot) {
+      gesture = :rest(stroke.spot_at(tuning.disc, tuning.scale, spot.at))
+    }
+  }
 }
 
 fn turn(take twist: Twist, to: Point) -> Twist {

@@ -1,6 +1,8 @@
 import random
 import test_tabs { BrowserTab, css, open_tab }
-import ../listening { Silent, flower, heard, open_head, press_flower, set_head, still_held }
+import ../listening {
+  Silent, flower, heard, now_sounding, open_diatonic, open_head, press_flower, set_head, still_held,
+}
 import ../rules/angle { Angle }
 import ../rules/disc { Disc }
 import ../rules/head { Head }
@@ -154,6 +156,18 @@ test "after Escape, a finger that stays on its seed is silent, and the spoke's n
   expect heard() == [300.5] and still_held() == []
   tab.point_at(flower(), 235.3, -76.4)
   expect still_held() == [300.5]
+}
+
+test "a finger that the head turns under keeps its note, or its silence, until it moves on" {
+  // These are on seeds 7 and 8. After ], they're on seeds 8 and 9, and then both go to home.
+  tab = open_diatonic(3)
+  (x, y, kept) = each((110.8, 64.0, List.filled(1, 311.1)), (-68.7, -119.0, List<F64>()))
+  press_flower(tab, x, y)
+  tab.press("]")
+  for wobble in [2.0, -2.0] { tab.point_at(flower(), x + wobble, y) }
+  expect heard().size == 1 and now_sounding() == kept
+  tab.point_at(flower(), 0.0, -94.0)
+  expect now_sounding() == [261.6]
 }
 
 test "a moving finger sounds the petals of a head with faint spokes" {
