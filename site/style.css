@@ -11,6 +11,11 @@
   --cream: #fff6dc;
   --large-step: #f0b84a;
   --small-step: #6cc5b0;
+  --mode-button: 1.85rem;
+}
+
+@media (pointer: coarse), (max-width: 56rem), (max-height: 32rem) {
+  :root { --mode-button: 2.75rem }
 }
 
 .step-large { --step-color: var(--large-step) }
@@ -67,7 +72,7 @@ main {
   display: grid;
   grid-template-columns: minmax(0, 1fr);
   gap: 0.4rem;
-  padding-block: clamp(0.5rem, 8vh - 2.9rem, 2rem);
+  padding-block: clamp(0.5rem, 8vh - 3.25rem, 2rem);
 }
 
 .panel + .panel { border-top: 1px solid var(--border) }

@@ -14,6 +14,20 @@ test "the page fits a phone's width, and all of it fits a laptop's screen" {
   expect not tab.overflows_horizontally(css("html"))
 }
 
+test "all of it fits 1366×768 without scrolling, and the keys stay put with or without a scale" {
+  set_time_limit(120s)
+  tab = open_tab("/")
+  tab.resize(1366, 768)
+  board = tab.bounding_box(css(".board"))
+  for link in [
+    "/?angle=7/12&scale=7&mode=3", "/?angle=1/400&seeds=400&scale=399&mode=399", "/?angle=1/2",
+  ] {
+    tab.visit(link)
+    expect tab.bounding_box(css(".page")).height <= 768.0
+      and tab.bounding_box(css(".board")) == board
+  }
+}
+
 test "a phone held sideways shows the whole flower at once, and nothing overlaps" {
   tab = open_tab("/")
   for (width, height) in [(844, 390), (844, 320), (568, 320), (667, 375), (932, 430), (800, 513)] {

@@ -2,7 +2,8 @@ import test_tabs { BrowserTab, css, open_tab, wait }
 import ../listening { Silent, typed }
 import ../sound/speaker { Speaker }
 
-with test_tabs, Speaker = Silent {}
+// A page that's reloading can't reach a fake Speaker, so only the tests that listen have one.
+with test_tabs
 
 fn shown(tab: BrowserTab) -> List<Text> {
   tab.texts(css("#degrees, #seed-count, .counts [aria-pressed=true]"))
@@ -59,7 +60,8 @@ test "a link can't choose a scale that has three step sizes" {
   expect shown(open_tab("/?angle=7/12&seeds=6&scale=6")) == ["210.000°", "6", "5"]
 }
 
-test "a mode that's missing, or isn't a whole number from 1 to 400, is 1, and is left out" {
+test "a mode that's missing, or isn't a whole number from 1 to 400, is 1, and is left out"
+    with Speaker = Silent {} {
   mode = each("", "&mode=1", "&mode=0", "&mode=401", "&mode=x", "&mode=2.5", "&mode=-2", "&mode=")
   tab = open_tab("/?angle=7/12&seeds=24&scale=7{mode}")
   expect typed(tab, "f") == [370.0]
@@ -67,7 +69,7 @@ test "a mode that's missing, or isn't a whole number from 1 to 400, is 1, and is
   expect (tab.copied() else "").ends_with("/?angle=7/12&seeds=24&scale=7")
 }
 
-test "the address keeps the picked mode while another stands in" {
+test "the address keeps the picked mode while another stands in" with Speaker = Silent {} {
   tab = open_tab("/?angle=7/12&seeds=24&scale=7&mode=400")
   tab.type("Seeds", "5")
   wait(1s)
@@ -75,7 +77,21 @@ test "the address keeps the picked mode while another stands in" {
   expect typed(tab, "asdfg") == [261.6, 311.1, 349.2, 415.3, 466.2]
 }
 
-type Change = drift | preset | typed_angle | nudge | seeds | scale
+test "mode 200 of 377 lasts through a reload" {
+  tab = open_tab("/?angle=377/987&seeds=400&scale=377&mode=199")
+  tab.click("Next mode")
+  wait(1s)
+  tab.reload()
+  expect tab.texts(css("#mode")) == ["Mode 200 of 377"]
+  for (key, hertz) in [("a", "261.6"), ("s", "262.2"), ("d", "262.5")] {
+    tab.press(key)
+    expect tab.has_text(css("#readout"), "· {hertz} Hz")
+  }
+}
+
+fn shown_with_mode(tab: BrowserTab) -> List<Text> { shown(tab) + tab.texts(css("#mode")) }
+
+type Change = drift | preset | typed_angle | nudge | seeds | scale | mode
 type Changes = List<Change> where it.size <= 4
 
 test "whatever the player sets, in any order, lasts through a reload" (changes: Changes) {
@@ -93,16 +109,17 @@ test "whatever the player sets, in any order, lasts through a reload" (changes: 
       :nudge => tab.click("Widen the angle")
       :seeds => tab.type("Seeds", "{41 + i}")
       :scale => tab.click("Scale of 3 notes")
+      :mode => tab.click("Previous mode")
     }
   }
 
   wait(1s)
-  before = shown(tab)
+  before = shown_with_mode(tab)
 
   // A drift has taken the angle on by less than half a degree since the last change.
   leeway = if tab.attribute("Drift", "aria-pressed") == "true" { 0.5 } else { 0.0 }
   tab.reload()
-  expect shown(tab)[1..] == before[1..]
+  expect shown_with_mode(tab)[1..] == before[1..]
   expect 0.0 <= degrees(before[0]) - degrees(shown(tab)[0]) <= leeway
 }
 

@@ -17,7 +17,7 @@
   grid-template: 3fr 2fr / 1fr;
   place-items: center;
   gap: 0;
-  height: clamp(2.1rem, 25svh - 8.4rem, 8.5cqw);
+  height: clamp(2.1rem, 25svh - 9.4rem, 8.5cqw);
   padding: 2px 0 4px;
   border-radius: 6px;
   background: #342b1d;

@@ -16,7 +16,7 @@
   padding: 0;
 }
 
-.chosen { min-height: 5.5rem }
+.chosen { min-height: calc(6rem + var(--mode-button)) }
 
 .ungrown {
   background: none;

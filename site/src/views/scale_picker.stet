@@ -4,6 +4,7 @@ import ../rules/note { cents }
 import ../rules/scale { Scale }
 import ../state/drift
 import ../state/tuning
+import ./mode_picker { ModePicker }
 import ./ruler { Ruler }
 
 const count_width = 40
@@ -21,6 +22,7 @@ pub view ScalePicker() {
     <Counts/>
     <div class="chosen">
       if tuning.scale is some(scale) {
+        <ModePicker scale={scale}/>
         <Ruler scale={scale}/>
         <Steps scale={scale}/>
       } else if tuning.two_step_counts.is_empty() {

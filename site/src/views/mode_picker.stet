@@ -1,0 +1,64 @@
+// Shows the scale's mode, and offers the others.
+import icons { Icon }
+import widgets/menus
+import ../rules/mode { Mode }
+import ../rules/scale { Scale }
+import ../state/commands
+import ../state/playing
+import ../state/tuning
+
+pub view ModePicker(scale: Scale) {
+  <div class="modes" role="group" aria-label="Mode">
+    <StepButton label="Previous mode" steps={-1}/>
+    // The page doesn't hear the Escape that closes a popover.
+    <menus.Popover
+      id="mode"
+      class="choice"
+      popup_label="Modes"
+      popup_class="mode-list"
+      on.keydown.escape={commands.hush()}
+    >
+      view label() {
+        "Mode {tuning.mode} of {scale.size()}"<Icon name={icons.chevron_down}/>
+      }
+      <div class="options" tabindex="-1" on.keydown.escape={commands.hush()}>
+        for mode in 1..=scale.size() { <Option mode={mode}/> }
+      </div>
+    </menus.Popover>
+    <StepButton label="Next mode" steps={1}/>
+  </div>
+}
+
+// A tap makes no click while other fingers are holding a chord, so this follows the pointer itself.
+// A click that has no count comes from the keyboard or a screen reader.
+view StepButton(label: Str, steps: Int) {
+  var is_pressed = false
+
+  <button
+    class="choice"
+    aria-label={label}
+    on.pointerdown={@is_pressed = event.button == 0}
+    on.pointerleave={@is_pressed = false}
+    on.pointerup={if replace(edit @is_pressed, false) { playing.step_mode(steps) }}
+    on.click={if event.click_count == 0 { playing.step_mode(steps) }}
+  >
+    <Icon name={if steps < 0 { icons.chevron_left } else { icons.chevron_right }}/>
+  </button>
+}
+
+view Option(mode: Mode) {
+  live is_chosen = mode == tuning.mode
+
+  <button
+    class="choice"
+    aria-label="Mode {mode}"
+    aria-pressed={@is_chosen}
+    autofocus={@is_chosen}
+    on.click={
+      playing.change_mode(mode)
+      menus.close_popover()
+    }
+  >
+    {mode}
+  </button>
+}

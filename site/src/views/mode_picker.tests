@@ -1,0 +1,119 @@
+import test_tabs { BrowserTab, css, open_tab, wait }
+import ../listening { Silent, flower, heard, now_sounding, open_diatonic, press_flower, typed }
+import ../sound/speaker { Speaker }
+
+with test_tabs, Speaker = Silent {}
+
+fn shown(tab: BrowserTab) -> List<Text> { tab.texts(css("#mode")) }
+
+fn go_to(tab: BrowserTab, mode: Int) {
+  tab.click(css("#mode"))
+  tab.click("Mode {mode}")
+}
+
+test "the buttons step once for a click or a key, and wrap round" {
+  tab = open_diatonic(7)
+  tab.click("Next mode")
+  expect shown(tab) == ["Mode 1 of 7"]
+  tab.press_in("Previous mode", each("enter", "space"))
+  expect shown(tab) == ["Mode 7 of 7"]
+  tab.click("Previous mode")
+  expect shown(tab) == ["Mode 6 of 7"] and heard() == []
+}
+
+test "a tap steps once, even while another finger holds a note, and scrolling doesn't" {
+  tab = open_diatonic(2)
+  tab.resize(390, 900)
+  tab.tap("Next mode")
+  expect shown(tab) == ["Mode 3 of 7"]
+  tab.finger_down(flower(), 110.8, 64.0, finger: 1)
+  tab.finger_down("Next mode", 20.0, 20.0, finger: 2)
+  tab.finger_up(finger: 2)
+  expect heard() == [329.6] and now_sounding() == [311.1]
+  tab.finger_up(finger: 1)
+  tab.finger_down("Next mode", 20.0, 20.0)
+  tab.finger_move("Next mode", 20.0, -100.0)
+  tab.finger_up()
+  expect shown(tab) == ["Mode 4 of 7"]
+}
+
+test "the last mode stands in while there are too few notes, and the picked one comes back" {
+  tab = open_diatonic(7)
+  tab.key_down("s")
+  tab.type("Seeds", "5")
+  expect shown(tab) == ["Mode 5 of 5"] and now_sounding() == []
+  tab.type("Seeds", "1")
+  expect tab.count(css(".modes")) == 0
+  tab.type("Seeds", "24")
+  expect shown(tab) == ["Mode 7 of 7"]
+}
+
+test "a link's mode waits for a scale that's large enough" {
+  tab = open_diatonic(9)
+  expect shown(tab) == ["Mode 7 of 7"]
+  tab.click("Scale of 11 notes")
+  expect shown(tab) == ["Mode 9 of 11"]
+}
+
+test "going straight to a mode has a held chord glide there, and closes the list" {
+  tab = open_diatonic(2)
+  for key in ["a", "d", "g"] { tab.key_down(key) }
+  go_to(tab, 5)
+  expect heard().size == 3 and now_sounding() == [261.6, 311.1, 392.0]
+  expect shown(tab) == ["Mode 5 of 7"] and tab.count(css(".options")) == 0
+}
+
+test "going to the mode that's standing in picks it, and lets go of nothing" {
+  // The spiral's second note isn't in the scale.
+  tab = open_diatonic(9)
+  tab.click("7 rising spirals")
+  wait(150ms)
+  go_to(tab, 7)
+  expect now_sounding() == [277.2]
+  tab.click("Scale of 11 notes")
+  expect shown(tab) == ["Mode 7 of 11"]
+}
+
+test "mode 200 of 377 is one pick away, and goes into the link" {
+  set_time_limit(120s)
+  tab = open_tab("/?angle=377/987&seeds=400&scale=377")
+  go_to(tab, 200)
+  expect typed(tab, "asd") == [261.6, 262.2, 262.5]
+  tab.click("Copy link")
+  expect (tab.copied() else "").ends_with("/?angle=377/987&seeds=400&scale=377&mode=200")
+}
+
+test "its link opens the head turned that far, and the list opens at that mode" {
+  set_time_limit(120s)
+  tab = open_tab("/?angle=377/987&seeds=400&scale=377&mode=200")
+  press_flower(tab, -0.7, -9.9)
+  tab.pointer_up()
+  expect tab.texts(css("#readout span")) == ["Seed 1 · 1186.6¢ above C · 519.2 Hz"]
+  tab.click(css("#mode"))
+  expect tab.bounding_box("Mode 200").overlaps(tab.bounding_box(css(".options")))
+}
+
+test "with the list open, all the keys still work, and Escape stops everything" {
+  tab = open_diatonic(2)
+  for target in [Text("Drone"), css("#mode")] { tab.click(target) }
+  tab.focus(each(Text("Mode 2"), css(".options"), css("#mode")))
+  tab.press("up")
+  expect typed(tab, "]]d") == [622.3]
+  tab.press("escape")
+  expect now_sounding() == [] and tab.count(css(".options")) == 0
+}
+
+test "on a phone, either way up, the controls are large enough and the list stays in the window" {
+  set_time_limit(120s)
+  tab = open_tab("/?angle=1/400&seeds=400&scale=399&mode=399")
+  for (width, height) in [(320, 568), (390, 844), (568, 320), (844, 390)] {
+    tab.resize(width, height)
+    tab.click(css("#mode"))
+    list = tab.bounding_box(css(".options"))
+    expect list.x >= 0.0 and list.x + list.width <= F64(width)
+    expect list.y >= 0.0 and list.y + list.height <= F64(height)
+    expect tab.bounding_boxes(css(".modes button")).all(box => min(box.width, box.height) >= 44.0)
+    expect not tab.overflows_horizontally(css("html, .modes, #mode, .options"))
+    tab.click("Mode 399")
+  }
+}
