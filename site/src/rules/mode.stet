@@ -11,6 +11,12 @@ pub fn home_of(mode: Mode) -> Int { mode - 1 }
 // Chooses the mode to play: the wanted one, or a stand-in if the scale has too few notes for that.
 pub fn mode_in_use(wanted: Mode, scale_size: SeedCount?) -> Mode { min(wanted, scale_size else 1) }
 
+pub fn in_mode(scale: Scale, mode: Mode) -> Scale {
+  require mode <= scale.size()
+
+  Scale.of(scale.head.turned_to(home_of(mode))) else panic("turning a head keeps its gaps")
+}
+
 // The mode that's so many on from this one. They wrap round.
 pub fn stepped(mode: Mode, steps: Int, scale_size: SeedCount) -> Mode {
   (mode - 1 + steps).floor_mod(scale_size) + 1
@@ -23,4 +29,21 @@ pub fn carried(note: Note, from: Scale, to: Scale) -> Note? {
   pitch = from.head.pitch(note.seed)
   place = try from.head.keys.find_where(key => key.pitch == pitch)
   Note { seed: to.head.keys[place].first_seed, octave: note.octave }
+}
+
+// Only a scale of five large steps and two small has names for its modes.
+pub fn name_of(scale: Scale) -> Literal? {
+  steps = scale.head.gaps().map(gap => if scale.step_of(gap) == :large { "L" } else { "s" })
+  name_of_steps(steps.join(""))
+}
+
+table name_of_steps(steps: Str) -> Literal? {
+  "LLLsLLs" => "Lydian"
+  "LLsLLLs" => "Major"
+  "LLsLLsL" => "Mixolydian"
+  "LsLLLsL" => "Dorian"
+  "LsLLsLL" => "Minor"
+  "sLLLsLL" => "Phrygian"
+  "sLLsLLL" => "Locrian"
+  else      => none
 }

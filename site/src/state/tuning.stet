@@ -40,7 +40,7 @@ pub live home = modes.home_of(@mode)
 
 // The scale is made of the head's innermost seeds.
 pub live scale: Scale? = if @scale_size is some(size) {
-  Scale.of(Head(@angle, size).turned_to(@home))
+  Scale.of(Head(@angle, size)).map(first => modes.in_mode(first, @mode))
 } else {
   none
 }

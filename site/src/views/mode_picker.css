@@ -1,5 +1,6 @@
 .modes {
   display: flex;
+  flex-wrap: wrap;
   align-items: center;
   gap: 0.3rem;
   margin-bottom: 0.5rem;
@@ -27,4 +28,14 @@
   overflow-y: auto;
   overscroll-behavior: contain;
   outline: none;
+}
+
+.named { grid-template-columns: repeat(2, 1fr) }
+.named .choice { justify-content: start; padding-inline: 0.8rem }
+
+#mode-name {
+  margin-left: 0.25rem;
+  color: var(--gold);
+  font-size: 1.15rem;
+  font-weight: 500;
 }

@@ -1,13 +1,15 @@
 // Shows the scale's mode, and offers the others.
 import icons { Icon }
 import widgets/menus
-import ../rules/mode { Mode }
+import ../rules/mode { Mode, in_mode, name_of }
 import ../rules/scale { Scale }
 import ../state/commands
 import ../state/playing
 import ../state/tuning
 
 pub view ModePicker(scale: Scale) {
+  live name = name_of(scale)
+
   <div class="modes" role="group" aria-label="Mode">
     <StepButton label="Previous mode" steps={-1}/>
     // The page doesn't hear the Escape that closes a popover.
@@ -21,11 +23,22 @@ pub view ModePicker(scale: Scale) {
       view label() {
         "Mode {tuning.mode} of {scale.size()}"<Icon name={icons.chevron_down}/>
       }
-      <div class="options" tabindex="-1" on.keydown.escape={commands.hush()}>
-        for mode in 1..=scale.size() { <Option mode={mode}/> }
+      <div
+        class="options"
+        class.named={@name is not none}
+        tabindex="-1"
+        on.keydown.escape={commands.hush()}
+      >
+        for mode in 1..=scale.size() {
+          <Option
+            mode={mode}
+            name={if @name is none { none } else { name_of(in_mode(scale, mode)) }}
+          />
+        }
       </div>
     </menus.Popover>
     <StepButton label="Next mode" steps={1}/>
+    if @name is some(name) { <b id="mode-name">{name}</b> }
   </div>
 }
 
@@ -46,12 +59,13 @@ view StepButton(label: Str, steps: Int) {
   </button>
 }
 
-view Option(mode: Mode) {
+view Option(mode: Mode, name: Str?) {
+  live suffix = if name is some(known) { " {known}" } else { "" }
   live is_chosen = mode == tuning.mode
 
   <button
     class="choice"
-    aria-label="Mode {mode}"
+    aria-label="Mode {mode}{@suffix}"
     aria-pressed={@is_chosen}
     autofocus={@is_chosen}
     on.click={
@@ -59,6 +73,6 @@ view Option(mode: Mode) {
       menus.close_popover()
     }
   >
-    {mode}
+    "{mode}{@suffix}"
   </button>
 }

@@ -4,9 +4,9 @@ import ../sound/speaker { Speaker }
 
 with test_tabs, Speaker = Silent {}
 
-fn shown(tab: BrowserTab) -> List<Text> { tab.texts(css("#mode")) }
+fn shown(tab: BrowserTab) -> List<Text> { tab.texts(css("#mode, #mode-name")) }
 
-fn go_to(tab: BrowserTab, mode: Int) {
+fn go_to(tab: BrowserTab, mode: Str) {
   tab.click(css("#mode"))
   tab.click("Mode {mode}")
 }
@@ -14,18 +14,18 @@ fn go_to(tab: BrowserTab, mode: Int) {
 test "the buttons step once for a click or a key, and wrap round" {
   tab = open_diatonic(7)
   tab.click("Next mode")
-  expect shown(tab) == ["Mode 1 of 7"]
+  expect shown(tab) == ["Mode 1 of 7", "Lydian"]
   tab.press_in("Previous mode", each("enter", "space"))
-  expect shown(tab) == ["Mode 7 of 7"]
+  expect shown(tab) == ["Mode 7 of 7", "Locrian"]
   tab.click("Previous mode")
-  expect shown(tab) == ["Mode 6 of 7"] and heard() == []
+  expect shown(tab) == ["Mode 6 of 7", "Phrygian"] and heard() == []
 }
 
 test "a tap steps once, even while another finger holds a note, and scrolling doesn't" {
   tab = open_diatonic(2)
   tab.resize(390, 900)
   tab.tap("Next mode")
-  expect shown(tab) == ["Mode 3 of 7"]
+  expect shown(tab) == ["Mode 3 of 7", "Mixolydian"]
   tab.finger_down(flower(), 110.8, 64.0, finger: 1)
   tab.finger_down("Next mode", 20.0, 20.0, finger: 2)
   tab.finger_up(finger: 2)
@@ -34,7 +34,7 @@ test "a tap steps once, even while another finger holds a note, and scrolling do
   tab.finger_down("Next mode", 20.0, 20.0)
   tab.finger_move("Next mode", 20.0, -100.0)
   tab.finger_up()
-  expect shown(tab) == ["Mode 4 of 7"]
+  expect shown(tab) == ["Mode 4 of 7", "Dorian"]
 }
 
 test "the last mode stands in while there are too few notes, and the picked one comes back" {
@@ -45,22 +45,31 @@ test "the last mode stands in while there are too few notes, and the picked one 
   tab.type("Seeds", "1")
   expect tab.count(css(".modes")) == 0
   tab.type("Seeds", "24")
-  expect shown(tab) == ["Mode 7 of 7"]
+  expect shown(tab) == ["Mode 7 of 7", "Locrian"]
 }
 
 test "a link's mode waits for a scale that's large enough" {
   tab = open_diatonic(9)
-  expect shown(tab) == ["Mode 7 of 7"]
+  expect shown(tab) == ["Mode 7 of 7", "Locrian"]
   tab.click("Scale of 11 notes")
   expect shown(tab) == ["Mode 9 of 11"]
+}
+
+test "a mode is named by its steps, at any angle" {
+  expect shown(open_diatonic(2)) == ["Mode 2 of 7", "Major"]
+  meantone = open_tab("/?angle=18/31&seeds=24&scale=7&mode=2")
+  expect shown(meantone) == ["Mode 2 of 7", "Major"] and typed(meantone, "d") == [327.2]
+  tab = open_tab("/?angle=5/12&seeds=24&scale=7")
+  expect shown(tab) == ["Mode 1 of 7", "Locrian"]
+  expect typed(tab, "[[") == [] and shown(tab) == ["Mode 6 of 7", "Major"]
 }
 
 test "going straight to a mode has a held chord glide there, and closes the list" {
   tab = open_diatonic(2)
   for key in ["a", "d", "g"] { tab.key_down(key) }
-  go_to(tab, 5)
+  go_to(tab, "5 Minor")
   expect heard().size == 3 and now_sounding() == [261.6, 311.1, 392.0]
-  expect shown(tab) == ["Mode 5 of 7"] and tab.count(css(".options")) == 0
+  expect shown(tab) == ["Mode 5 of 7", "Minor"] and tab.count(css(".options")) == 0
 }
 
 test "going to the mode that's standing in picks it, and lets go of nothing" {
@@ -68,7 +77,7 @@ test "going to the mode that's standing in picks it, and lets go of nothing" {
   tab = open_diatonic(9)
   tab.click("7 rising spirals")
   wait(150ms)
-  go_to(tab, 7)
+  go_to(tab, "7 Locrian")
   expect now_sounding() == [277.2]
   tab.click("Scale of 11 notes")
   expect shown(tab) == ["Mode 7 of 11"]
@@ -77,7 +86,7 @@ test "going to the mode that's standing in picks it, and lets go of nothing" {
 test "mode 200 of 377 is one pick away, and goes into the link" {
   set_time_limit(120s)
   tab = open_tab("/?angle=377/987&seeds=400&scale=377")
-  go_to(tab, 200)
+  go_to(tab, "200")
   expect typed(tab, "asd") == [261.6, 262.2, 262.5]
   tab.click("Copy link")
   expect (tab.copied() else "").ends_with("/?angle=377/987&seeds=400&scale=377&mode=200")
@@ -96,7 +105,7 @@ test "its link opens the head turned that far, and the list opens at that mode" 
 test "with the list open, all the keys still work, and Escape stops everything" {
   tab = open_diatonic(2)
   for target in [Text("Drone"), css("#mode")] { tab.click(target) }
-  tab.focus(each(Text("Mode 2"), css(".options"), css("#mode")))
+  tab.focus(each(Text("Mode 2 Major"), css(".options"), css("#mode")))
   tab.press("up")
   expect typed(tab, "]]d") == [622.3]
   tab.press("escape")
