@@ -1,14 +1,15 @@
-// Angles that are worth hearing, each with the scale that shows it best.
+// Angles that are worth hearing, each with the scale and mode that show it best.
 import ./angle { Angle, Parts }
 import ./head { SeedCount }
+import ./mode { Mode }
 
-pub table Preset | label: Str      | share: Int | parts: Parts | size: SeedCount {
-  sunflower      | "Sunflower"     | 377        | 987          | 13
-  piano          | "Piano"         | 7          | 12           | 7
-  pure_fifths    | "Pure fifths"   | 389        | 665          | 5
-  quarter_tones  | "Quarter tones" | 7          | 24           | 7
-  mavila         | "Mavila"        | 185        | 327          | 7
-  orwell         | "Orwell"        | 69         | 305          | 9
+pub table Preset | label: Str      | share: Int | parts: Parts | size: SeedCount | mode: Mode {
+  sunflower      | "Sunflower"     | 377        | 987          | 13              | 1
+  piano          | "Piano"         | 7          | 12           | 7               | 2
+  pure_fifths    | "Pure fifths"   | 389        | 665          | 5               | 1
+  quarter_tones  | "Quarter tones" | 7          | 24           | 7               | 1
+  mavila         | "Mavila"        | 185        | 327          | 7               | 2
+  orwell         | "Orwell"        | 69         | 305          | 9               | 1
 }
 
 pub table story(preset: Preset) -> Str {

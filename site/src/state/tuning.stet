@@ -63,6 +63,7 @@ pub fn set_seed_count(to: SeedCount) { @seed_count = to }
 pub fn choose_preset(chosen: Preset) {
   set_angle(chosen.angle())
   choose_scale(chosen.size)
+  choose_mode(chosen.mode)
 }
 
 pub fn choose_scale(size: SeedCount) {

@@ -64,6 +64,30 @@ test "a mode is named by its steps, at any angle" {
   expect typed(tab, "[[") == [] and shown(tab) == ["Mode 6 of 7", "Major"]
 }
 
+test "Piano is major, Mavila bends its held notes, and Sunflower moves home and lets them go" {
+  tab = open_tab("/")
+  tab.click("Piano")
+  expect shown(tab) == ["Mode 2 of 7", "Major"]
+  for key in ["a", "f"] { tab.key_down(key) }
+  tab.click("Mavila")
+  expect heard() == [261.6, 349.2] and now_sounding() == [261.6, 353.5]
+  expect shown(tab) == ["Mode 2 of 7"]
+  tab.click("Sunflower")
+  expect shown(tab) == ["Mode 1 of 13"] and now_sounding() == []
+}
+
+test "an angle that's picked replaces the mode, even from a head with no scale" {
+  tab = open_tab("/?angle=1/2&seeds=24&mode=3")
+  (preset, mode) = each(
+    ("Pure fifths", "1 of 5"),
+    ("Quarter tones", "1 of 7"),
+    ("Orwell", "1 of 9"),
+    ("Mavila", "2 of 7"),
+  )
+  tab.click(preset)
+  expect shown(tab) == ["Mode {mode}"]
+}
+
 test "going straight to a mode has a held chord glide there, and closes the list" {
   tab = open_diatonic(2)
   for key in ["a", "d", "g"] { tab.key_down(key) }
