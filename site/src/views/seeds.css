@@ -15,3 +15,12 @@
 .lit { transition: none }
 .seed.lit { fill: white; stroke: var(--cream) }
 .spoke.lit { stroke: var(--gold) }
+
+.home circle {
+  fill: none;
+  stroke: #5cc8ff;
+  stroke-width: 7;
+}
+
+.home .casing { stroke: var(--soil); stroke-width: 13 }
+.home path { fill: var(--soil) }

@@ -13,6 +13,19 @@ pub view Seeds() {
   <Threads/>
   for spoke in @spokes key spoke.first_seed { <Spoke spoke={spoke}/> }
   for seed, place in tuning.disc.places key seed { <Seed seed={seed} place={place}/> }
+  <HomeMark/>
+}
+
+// A house on the home seed, and a ring that still shows when the seed is tiny.
+view HomeMark() {
+  live place = tuning.disc.places[tuning.home]
+  live size = tuning.disc.seed_radius
+
+  <g class="home" transform="translate({@place.x.round_to(1)} {@place.y.round_to(1)})">
+    <circle class="casing" r={@size + 5.0}/>
+    <circle r={@size + 5.0}/>
+    <path d="M 0 -7 l 7 7 h -2 v 5.5 h -10 v -5.5 h -2 z" transform="scale({@size / 10.0})"/>
+  </g>
 }
 
 // Seeds that share a pitch are drawn as dots on one long key.

@@ -47,3 +47,11 @@ test "the piano's spokes are bold, however many seeds they have" {
   tab = open_tab("/?angle=7/12&seeds={seeds}")
   expect tab.count(css(".spoke.faint")) == 0 and root_sizes(tab) == [size, size]
 }
+
+test "the home seed is marked, straight above the center" {
+  tab = open_tab("/?angle=7/12&seeds=24&scale=7")
+  expect tab.attribute(css(".home"), "transform") == "translate(0 -35.5)"
+  tab.press("]")
+  expect tab.attribute(css(".home"), "transform") == "translate(0 -61.5)"
+  expect tab.count(css(`.seed.in-scale[cx="0"][cy="-61.5"]`)) == 1
+}
