@@ -1,5 +1,5 @@
 import test_tabs { BrowserTab, css, open_tab, role, wait }
-import ../listening { Silent, heard, open_diatonic, still_held }
+import ../listening { Silent, heard, now_sounding, open_diatonic, still_held }
 import ../sound/speaker { Speaker }
 
 with test_tabs, Speaker = Silent {}
@@ -165,6 +165,18 @@ test "the help's chord is a major one, and opening the help doesn't leave it stu
   expect heard() == [261.6, 329.6, 392.0] and still_held() == []
   tab.click("Close")
   expect tab.count(role(:dialog)) == 0
+}
+
+test "the help explains modes and their keys, and its chord does turn minor" {
+  tab = open_tab("/")
+  tab.click("Piano")
+  for key in ["a", "d", "g"] { tab.key_down(key) }
+  for _ in 0..2 { tab.press("]") }
+  expect now_sounding() == [261.6, 311.1, 392.0]
+  tab.click("How it works")
+  for words in ["In mode 2, seed 2 is home", "with [ and ]", "press ] twice", "Previous mode"] {
+    expect tab.has_text(role(:dialog), words)
+  }
 }
 
 test "Escape also lets go of a key that's stuck down" {

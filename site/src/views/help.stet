@@ -1,8 +1,14 @@
 // Explains the idea, and lists the shortcuts.
 import icons { Icon }
 import widgets/dialog
-import widgets/shortcuts
+import widgets/shortcuts { Command }
 import ../state/commands
+
+// These are only listed here. They go by position, so typing.stet hears them.
+const mode_keys: List<Command<Int>> = [
+  Command { id: -1, label: "Previous mode", keys: "[" },
+  Command { id: 1, label: "Next mode", keys: "]" },
+]
 
 pub view Help() {
   var is_open = false
@@ -26,6 +32,7 @@ pub view Help() {
       </header>
       <Explanation/>
       <shortcuts.Sheet commands={commands.all}/>
+      <shortcuts.Sheet commands={mode_keys}/>
     </dialog.Dialog>
   }
 }
@@ -53,7 +60,15 @@ view Explanation() {
     "and that many seeds turn gold, grow petals and take over your typing keys."
   </p>
   <p>
+    <strong>"Any note can be home. "</strong>
+    "A scale has a mode for each of its notes. In mode 2, seed 2 is home: it wears the blue ring, "
+    "and the head turns so that it points up and sounds C. The steps are the same, but begin in "
+    "another place, which is all that sets major apart from minor. Step through the modes with [ and "
+    "], the two keys to the right of P, or pick one from the list beside the scale."
+  </p>
+  <p>
     <strong>"Try this. "</strong>
-    "Choose Piano and Organ, hold A, D and G, and turn the ring to hear a major chord bend."
+    "Choose Piano and Organ, hold A, D and G, and turn the ring to hear a major chord bend. Or "
+    "press ] twice, and hear it turn minor."
   </p>
 }
