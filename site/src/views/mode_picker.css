@@ -1,6 +1,5 @@
 .modes {
   display: flex;
-  flex-wrap: wrap;
   align-items: center;
   gap: 0.3rem;
   margin-bottom: 0.5rem;
@@ -13,17 +12,27 @@
   touch-action: manipulation;
 }
 
-/* This fits "Mode 399 of 399", so that Next stays under the pointer. */
-#mode { width: 9.5rem }
+/* Its size doesn't follow its words, so that nothing moves out from under a finger. */
+#mode { flex: 0 1 15rem }
+
+.words {
+  display: flex;
+  flex-wrap: wrap;
+  justify-content: center;
+  gap: 0 0.5rem;
+  line-height: 1.15;
+}
+
+#mode-name { color: var(--gold) }
 
 /* The list fills its popover, so that it hears Escape wherever that was clicked. */
-.modes :global(.mode-list) { padding: 0 }
+.modes :global([role="dialog"]) { padding: 0 }
 
 .options {
   display: grid;
   grid-template-columns: repeat(5, 1fr);
   gap: 0.3rem;
-  max-height: min(17rem, 40svh);
+  max-height: min(17rem, var(--available-height, 17rem) - 2px);
   padding: 0.6rem;
   overflow-y: auto;
   overscroll-behavior: contain;
@@ -32,10 +41,3 @@
 
 .named { grid-template-columns: repeat(2, 1fr) }
 .named .choice { justify-content: start; padding-inline: 0.8rem }
-
-#mode-name {
-  margin-left: 0.25rem;
-  color: var(--gold);
-  font-size: 1.15rem;
-  font-weight: 500;
-}

@@ -13,15 +13,13 @@ pub view ModePicker(scale: Scale) {
   <div class="modes" role="group" aria-label="Mode">
     <StepButton label="Previous mode" steps={-1}/>
     // The page doesn't hear the Escape that closes a popover.
-    <menus.Popover
-      id="mode"
-      class="choice"
-      popup_label="Modes"
-      popup_class="mode-list"
-      on.keydown.escape={commands.hush()}
-    >
+    <menus.Popover id="mode" class="choice" popup_label="Modes" on.keydown.escape={commands.hush()}>
       view label() {
-        "Mode {tuning.mode} of {scale.size()}"<Icon name={icons.chevron_down}/>
+        <span class="words">
+          <span id="mode-number">"Mode {tuning.mode} of {scale.size()}"</span>
+          if @name is some(name) { " "<b id="mode-name">{name}</b> }
+        </span>
+        <Icon name={icons.chevron_down}/>
       }
       <div
         class="options"
@@ -38,7 +36,6 @@ pub view ModePicker(scale: Scale) {
       </div>
     </menus.Popover>
     <StepButton label="Next mode" steps={1}/>
-    if @name is some(name) { <b id="mode-name">{name}</b> }
   </div>
 }
 

@@ -1,10 +1,10 @@
-import test_tabs { BrowserTab, css, open_tab, wait }
+import test_tabs { BrowserTab, css, open_tab, role, wait }
 import ../listening { Silent, flower, heard, now_sounding, open_diatonic, press_flower, typed }
 import ../sound/speaker { Speaker }
 
 with test_tabs, Speaker = Silent {}
 
-fn shown(tab: BrowserTab) -> List<Text> { tab.texts(css("#mode, #mode-name")) }
+fn shown(tab: BrowserTab) -> List<Text> { tab.texts(css("#mode-number, #mode-name")) }
 
 fn go_to(tab: BrowserTab, mode: Str) {
   tab.click(css("#mode"))
@@ -149,4 +149,22 @@ test "on a phone, either way up, the controls are large enough and the list stay
     expect not tab.overflows_horizontally(css("html, .modes, #mode, .options"))
     tab.click("Mode 399")
   }
+}
+
+test "on a small phone, no mode's name moves the buttons or the keys" {
+  tab = open_diatonic(1)
+  tab.resize(320, 1800)
+  parts = css(".modes button, .board")
+  before = tab.bounding_boxes(parts)
+  for _ in 0..6 {
+    tab.press("]")
+    expect tab.bounding_boxes(parts) == before and not tab.overflows_horizontally(css("#mode"))
+  }
+}
+
+test "the list fills its popover, so Escape is heard wherever that was clicked" {
+  tab = open_diatonic(1)
+  tab.click(css("#mode"))
+  (popover, list) = (tab.bounding_box(role(:dialog)), tab.bounding_box(css(".options")))
+  expect popover.width - list.width <= 2.0 and popover.height - list.height <= 2.0
 }
