@@ -6,6 +6,8 @@ pub const max_seeds = 400
 
 pub type SeedCount = Int where 1 <= it <= max_seeds
 
+type Seed = Int where 0 <= it < max_seeds
+
 // A key is all the seeds that have one pitch. They lie on a spoke, from the first out to the last.
 pub data Key { pitch: Int, first_seed: Int, last_seed: Int }
 
@@ -13,7 +15,7 @@ pub data Key { pitch: Int, first_seed: Int, last_seed: Int }
 pub type Head {
   pub readonly angle: Angle,
   pub readonly seed_count: SeedCount,
-  pub readonly home: Int,
+  pub readonly home: Seed,
   pub readonly keys: List<Key>,
 }
   // The keys start at home and rise strictly, so no two have the same pitch.
@@ -50,7 +52,16 @@ fn above(pitch: Int, root: Int, parts: Int) -> Int {
 
 // A seed's direction in parts of a turn, which is also its pitch above C in parts of an octave.
 pub fn Head.pitch(self, seed: Int) -> Int {
+  claim 0 <= result < @angle.parts
+
   above(@angle.pitch(seed), @angle.pitch(@home), @angle.parts)
+}
+
+// Home is straight up, and each seed is one angle further round than the last.
+pub proof fn pitches_go_round_from_home(head: Head, seed: Int) {
+  require 0 <= seed < max_seeds
+  claim head.pitch(head.home) == 0
+  claim ((seed - head.home) * head.angle.share - head.pitch(seed)) % head.angle.parts == 0
 }
 
 // The same direction as a share of a turn, for drawing and for sound.
@@ -89,6 +100,12 @@ pub fn Head.add_seed(edit self) {
 // The same head, turned to another home.
 pub fn Head.turned_to(self, home: Int) -> Head {
   require 0 <= home < @keys.size
+  claim result.angle == @angle and result.seed_count == @seed_count and result.home == home
+
+  // The gaps are the same, in the same order, starting from the new home.
+  claim any start, key in @keys {
+    key.first_seed == home and is_rotated(result.gaps(), @gaps(), start)
+  }
 
   start = @keys.find_where(key => key.first_seed == home) else panic("each early seed has a key")
   keys = List.filled_by(@keys.size, i => {
@@ -96,7 +113,21 @@ pub fn Head.turned_to(self, home: Int) -> Head {
     Key { ..key, pitch: above(key.pitch, @keys[start].pitch, @angle.parts) }
   })
 
+  // Every key has moved to a new place, and none is lost.
+  prove every i, key in @keys {
+    moved = keys[if i >= start { i - start } else { i - start + keys.size }]
+    moved.pitch == above(key.pitch, @keys[start].pitch, @angle.parts)
+      and moved.first_seed == key.first_seed
+      and moved.last_seed == key.last_seed
+  }
+
   Head { angle: @angle, seed_count: @seed_count, home, keys }
+}
+
+pub spec fn is_rotated(turned: [Int], gaps: [Int], start: Int) -> Bool {
+  turned.size == gaps.size and 0 <= start < gaps.size and every i in 0..gaps.size {
+    turned[i] == gaps[if start + i < gaps.size { start + i } else { start + i - gaps.size }]
+  }
 }
 
 fn wrapped(index: Int, size: Int) -> Int {
@@ -145,11 +176,19 @@ fn Head.pitch_at(self, index: Int) -> Int {
 }
 
 // An angle, a seed count and a home settle the gaps, however the head was grown.
-pub proof fn same_seeds_same_gaps(a: Head, b: Head) {
+proof fn same_seeds_same_gaps(a: Head, b: Head) {
   require a.angle == b.angle and a.seed_count == b.seed_count and a.home == b.home
   claim a.gaps() == b.gaps()
 
   same_members_sorted(a.keys.map(key => key.pitch), b.keys.map(key => key.pitch), (x, y) => x < y)
+}
+
+// Whichever seed is home, the gaps come in the same sizes.
+pub proof fn same_seeds_same_sizes(a: Head, b: Head) {
+  require a.angle == b.angle and a.seed_count == b.seed_count
+  claim every gap in a.gaps() { b.gaps().has(gap) }
+
+  same_seeds_same_gaps(a, b.turned_to(a.home))
 }
 
 // Once every part of the turn has a seed, every gap is one part.

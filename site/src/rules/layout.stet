@@ -96,6 +96,23 @@ pub proof fn a_row_climbs_the_scale(layout: Layout, left: Place, right: Place) {
   claim if layout.note_at(right) is some(high) {
     layout.note_at(left) is some(low) and is_next_above(layout.scale, low, high)
   }
+
+  if layout.note_at(right) is some(high) and layout.note_at(left) is some(low) {
+    keys = layout.scale.head.keys
+    at = steps_up(layout, left) - low.octave * keys.size
+    next = steps_up(layout, right) - high.octave * keys.size
+
+    // The right key has the next note in the same octave, or home in the one above.
+    prove if at + 1 < keys.size {
+      high.octave == low.octave and next == at + 1
+    } else {
+      high.octave == low.octave + 1 and next == 0
+    }
+
+    prove layout.scale.head.pitch(low.seed) == keys[at].pitch
+    prove layout.scale.head.pitch(high.seed) == keys[next].pitch
+    prove height(layout.scale, high) - height(layout.scale, low) == layout.scale.head.gaps()[at]
+  }
 }
 
 spec fn is_next_above(scale: Scale, low: Note, high: Note) -> Bool {

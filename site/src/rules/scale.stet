@@ -1,6 +1,6 @@
 // Two-step scales, and the search for the seed counts that give one.
 import ./angle { Angle, early_pitches_differ, pitches_repeat }
-import ./head { Head, SeedCount, full_head_is_even, max_seeds, same_seeds_same_gaps }
+import ./head { Head, SeedCount, full_head_is_even, max_seeds, same_seeds_same_sizes }
 import ./note { Note }
 
 // The page can only show or play a scale that's one of these, so these claims hold for all of them.
@@ -17,6 +17,12 @@ spec fn has_two_sizes(gaps: [Int]) -> Bool {
       one != other and every gap in gaps { gap == one or gap == other }
     }
   }
+}
+
+proof fn same_sizes_agree(a: [Int], b: [Int]) {
+  require every gap in a { b.has(gap) }
+  require every gap in b { a.has(gap) }
+  claim has_two_sizes(a) == has_two_sizes(b)
 }
 
 // Returns the small step and the large one, if those are all that there are.
@@ -115,7 +121,9 @@ pub fn two_step_counts(angle: Angle, limit: SeedCount) -> List<SeedCount> {
     if two_sizes(growing.gaps()) is not none { counts.push(growing.seed_count) }
     prove every head: Head { is_judged_rightly(head, counts, angle, growing.seed_count) } by {
       if head.angle == angle and head.seed_count == growing.seed_count {
-        same_seeds_same_gaps(head, growing)
+        same_seeds_same_sizes(head, growing)
+        same_seeds_same_sizes(growing, head)
+        same_sizes_agree(head.gaps(), growing.gaps())
       }
     }
   }

@@ -117,6 +117,8 @@ pub fn step_mode(steps: Int) {
 
 // Each held note of the scale keeps its place in it. `follow_tuning` then lets go of the rest.
 pub fn change_mode(mode: Mode) {
+  claim Speaker.start never called
+
   from = tuning.scale else return
   tuning.choose_mode(mode)
   to = tuning.scale else panic("a scale has all of its modes")

@@ -72,4 +72,8 @@ pub fn choose_scale(size: SeedCount) {
 }
 
 // This alone would let go of the held notes. `playing.change_mode` brings them along.
-pub fn choose_mode(chosen: Mode) { @wanted_mode = chosen }
+pub fn choose_mode(chosen: Mode) {
+  claim @angle == old @angle and @seed_count == old @seed_count and @wanted_size == old @wanted_size
+
+  @wanted_mode = chosen
+}
