@@ -42,6 +42,19 @@ test("a held note bends as the angle turns, and the drone stays where it is", as
   await tab.expectNotes([130.813, 479.823])
 })
 
+test("a held major chord glides to minor over the drone, and nothing sounds again", async t => {
+  const tab = await openTab(t, "angle=7/12&seeds=24&scale=7&mode=3")
+  await tab.chooseVoice("Organ")
+  await tab.click("Drone")
+  for (const letter of "DG") await tab.key("keyDown", letter)
+  await tab.expectNotes([130.813, 329.628, 391.995])
+  const started = () => tab.run(() => listen().startedOscillators)
+  const before = await started()
+  await tab.press("BracketRight")
+  await tab.expectNotes([130.813, 311.127, 391.995])
+  assert.equal(await started(), before)
+})
+
 test("a flurry of notes leaves only twenty ringing, and those stop too", async t => {
   const tab = await openTab(t, pentatonic)
   await tab.click("Chime")

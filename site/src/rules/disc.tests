@@ -1,11 +1,27 @@
 import ./angle { Angle, Parts }
 import ./head { SeedCount }
+import ./note { Note }
 
 fn cross() -> Disc { Disc(Head(Angle(1, 4), 9)) }
 
 test "quarter turns go up, right, down and left, each further out" {
   expect cross().places[..4].map(place => (place.x.round(), place.y.round()))
     == [(0.0, -52.0), (91.0, 0.0), (0.0, 117.0), (-138.0, 0.0)]
+}
+
+test "whichever seed is home, every seed sounds the pitch that it points to" (
+  share: u32,
+  parts: Parts,
+  count: SeedCount,
+  pick: u16,
+) {
+  plain = Head(Angle(share, parts), count)
+  disc = Disc(plain.turned_to(Int(pick) % plain.keys.size))
+  expect disc.places[disc.head.home].direction() == 0.0
+  for seed, place in disc.places {
+    hertz = 261.6256 * place.direction().floor_mod(1.0).exp2()
+    expect (Note { seed }.hertz(disc.head) - hertz).abs() < 0.000001
+  }
 }
 
 test "the last seed has its room inside the disc" (share: u32, parts: Parts, count: SeedCount) {
