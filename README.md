@@ -36,7 +36,7 @@ A scale of N notes has N modes, and in mode K, seed K is **home**, which is mark
 
 The typing keys, the ruler and the Scale button go up from home. The first Shift+← or Shift+→, the first sample of a voice and the spiral buttons begin on it too. If home is partway along a spiral, that spiral is played from there outward, and the next ones in full. The drone stays on its C. Changing the mode starts no note, stops neither a drift nor what the page is playing, and keeps any move made with ↑ and ↓.
 
-[ and ] are the two keys to the right of P, and work wherever the typing keys do. They and the buttons step once for each press, from the mode in use, and wrap round. A scale of five large steps (L) and two small (s) shows its mode's name, at any angle: LLLsLLs is Lydian, LLsLLLs Major, LLsLLsL Mixolydian, LsLLLsL Dorian, LsLLsLL Minor, sLLLsLL Phrygian and sLLsLLL Locrian.
+[ and ] are the two keys to the right of P, and work wherever the typing keys do. They and the buttons step once for each press, from the mode in use, and wrap round. On a touch screen, the two buttons work while other fingers hold notes, though the list only opens for a lone finger. A scale of five large steps (L) and two small (s) shows its mode's name, at any angle: LLLsLLs is Lydian, LLsLLLs Major, LLsLLsL Mixolydian, LsLLLsL Dorian, LsLLsLL Minor, sLLLsLL Phrygian and sLLsLLL Locrian.
 
 The mode that you picked is kept as the angle, the seeds and the scale change. While the scale has too few notes for it, the scale's last mode stands in. With no scale, seed 1 is home and the mode can't be changed. Piano and Mavila pick mode 2, and the other four angles pick mode 1. The address has the picked mode, as `&mode=2`, and leaves out mode 1. One that isn't a whole number from 1 to 400 is 1.
 
@@ -44,7 +44,7 @@ Held notes bend with their seeds as the angle turns, so home stays still. When y
 
 ## The rules
 
-An angle is a pair of whole numbers, and so every pitch and gap is a whole number of parts of an octave. These rules are **proved** for every angle and seed count:
+An angle is a pair of whole numbers, and so every pitch and gap is a whole number of parts of an octave. These rules are **proved** for every angle, seed count and mode:
 
 - **Every angle is in its lowest terms** (`angle.stet`). Reading a typed angle, and finding the fraction for a place on the dial, are only tested.
 - **A share of a turn that fits in 360,000 parts becomes exactly that angle** (`angle.stet`). Getting the share's digits from the text, and rounding any other, are only tested.
@@ -53,9 +53,13 @@ An angle is a pair of whole numbers, and so every pitch and gap is a whole numbe
 - **A two-step scale has exactly two sizes of gap.** No other kind of scale can be made. The search finds every seed count that gives one, in rising order, and no other count (`scale.stet`).
 - **An offered count is its scale's number of notes,** one for each of that many innermost seeds. A seed counts as gold just if it has one of their pitches (`scale.stet`, `head.stet`). Drawing the buttons, the petals and the gold is only tested.
 - **The scale that you picked is kept while it's offered and has its seeds.** Otherwise the nearest that is stands in, the smaller wins a tie, and there's none only if no offered count fits the head (`scale.stet`). That the page passes in the right counts, and plays the answer, is only tested.
+- **In every mode, home is middle C and the scale's first note, and the gaps are mode 1's in the same order, starting from there.** Each seed's pitch is one angle further round than the last's (`head.stet`, `mode.stet`). That a seed is drawn in the direction of that pitch, and that the page turns the head and the scale to the same home, are only tested.
+- **A change of mode keeps the scale's angle, its size, its two steps and its gold seeds,** and a count is offered whichever seed is home (`mode.stet`, `scale.stet`). Picking a mode sets neither the angle, the seed count nor the picked scale, and starts no tone (`tuning.stet`, `playing.stet`). That nothing else on the page does so in response is only tested.
+- **The mode that you picked is used if the scale has it.** Otherwise the last stands in, or mode 1 if there's no scale, and stepping wraps round (`mode.stet`). That the page keeps the picked mode, and the modes' names, are only tested.
+- **A note of the scale is carried to the same place and octave in another mode, and no other note is carried.** So a typing key's note is carried to what that key then plays (`mode.stet`). That held notes do glide there, or are let go, is only tested.
 - **Every typing key has just the note that's described above, or is blank just when that says.** A row skips no note of the scale, and every note can be brought onto the home row. After any move that's allowed, A plays, and no key is more than two octaves below middle C (`layout.stet`). Which key of your keyboard is which, exactly how far they may move, and that the page keeps to that, are only tested.
 - **A point on a seed finds a key of that seed's pitch,** whatever spokes run under it. Where seeds overlap, the one with the nearest center wins, and an exact tie is left open. Unless the spokes are bold, a point finds no other pitch than the nearest seed's, except on that key's spoke (`disc.stet`). Which heads have bold spokes is only tested. Where and how large the seeds are drawn, which point a finger is on, and how far that is from each seed or spoke, are only tested.
-- **Among faint spokes, a moving finger starts no note but that of a seed or a petal that it's on.** And in any head, a finger that comes onto a seed, nearer to its center than to any other's, is then holding its pitch (`stroke.stet`). Both are about one step of a stroke. Dividing a stroke into steps, the distances, which petal a point is on, when a key is kept, and that the page plays the answer, are only tested.
+- **Among faint spokes, a moving finger starts no note but that of a seed or a petal that it's on.** And in any head, a finger that comes onto a seed, nearer to its center than to any other's, is then holding its pitch (`stroke.stet`). Both are about one step of a stroke. A finger that the head has turned under takes no step until it moves onto something else. That, dividing a stroke into steps, the distances, which petal a point is on, when a key is kept, and that the page plays the answer, are only tested.
 - **A note's piano name and cents add up to its pitch,** to within half a cent, and it's never more than 50 cents from that name (`note.stet`). The twelve names, and writing the label, are only tested.
 - **No tone starts while the browser says that the tab is hidden** (`playing.stet`, `app.stet`).
 - **Stopping everything asks the synthesizer for silence, and starts no tone.** Nothing else asks for it (`commands.stet`, `app.stet`). That Escape and hiding the tab do stop everything, and the silence itself, are only tested.
@@ -71,14 +75,15 @@ These are also **only tested**:
 - that a press on a spoke sounds its key off the seeds, that a petal sounds its note, and that open ground is silent;
 - that a stroke, however quick, sounds each seed whose center it crosses, and each petal that's a fifth of a cent or more from the next. It may miss a seed that it only grazes;
 - that the keyboard alone can play every key of a head;
-- that the tuning lasts through a reload;
+- that the tuning and the mode last through a reload;
+- that the page fits 1366×768, and that the mode's controls fit a phone;
 - that a head never has more than three sizes of gap;
 - that ↑ and ↓ never change the angle or the seed count;
 - that notes stop when a gesture is interrupted.
 
 Four scripts play the built site in Chromium, and **listen** to what it sends to the loudspeaker:
 
-- `test/sound.mjs` hears that each voice, a chord, the drone and a bent note are within a cent of their pitches, and that a released tone falls silent and its oscillator ends. The harp and the chime have to fade before they end, and Escape has to end every oscillator.
+- `test/sound.mjs` hears that each voice, a chord, the drone, a bent note and a chord that changes mode are within a cent of their pitches, and that a released tone falls silent and its oscillator ends. The harp and the chime have to fade before they end, and Escape has to end every oscillator.
 - `test/first_touch.mjs` hears that the notes of a first touch don't pile up while the browser allows no sound.
 - `test/leaving.mjs` hears that a hidden tab falls silent and coming back starts nothing, and that a page which only loses the focus lets go of the held notes and carries on with the rest. A frame takes the focus there, since another window can't in headless Chromium. It also hears that a note stops when the mouse is let go outside the window.
 - `test/stopping.mjs` records every sample, on a clock of its own. It hears that a tone of each voice fades before it ends, whether it's let go or cut short. It also hears that Escape and hiding the tab bring silence in time, with no click, that the next note sounds as it would alone, and that a strum across a full head doesn't clip.
@@ -97,4 +102,4 @@ It's written in Stet, whose pages are experimental. This one has only been tried
 
 In site/src, rules/ has the arithmetic and geometry, with no vars or views. state/ has what the player has set and is playing, views/ draws it, and sound/ is the synthesizer, behind a port that the page tests listen to. The scripts in test/ are JavaScript, since a page test can neither hear Web Audio nor take the focus from the page.
 
-The page uses Stet's look, icons, dialog, toasts and shortcuts. The note keys don't go through shortcuts, which matches characters and hears only a press, since a note needs its key's position and its release. The page leaves out tooltips, since a press hides one and the seeds are there to be pressed. A readout under the flower names each note instead.
+The page uses Stet's look, icons, dialog, popover, toasts and shortcuts. The note keys, and [ and ], don't go through shortcuts, which matches characters and hears only a press, since they go by position and a note needs its release. The modes are buttons in a popover, since a select or a combobox would keep the typing keys for itself while it had the focus. The page leaves out tooltips, since a press hides one and the seeds are there to be pressed. A readout under the flower names each note instead.
