@@ -54,7 +54,7 @@ An angle is a pair of whole numbers, and so every pitch and gap is a whole numbe
 - **An offered count is its scale's number of notes,** one for each of that many innermost seeds. A seed counts as gold just if it has one of their pitches (`scale.stet`, `head.stet`). Drawing the buttons, the petals and the gold is only tested.
 - **The scale that you picked is kept while it's offered and has its seeds.** Otherwise the nearest that is stands in, the smaller wins a tie, and there's none only if no offered count fits the head (`scale.stet`). That the page passes in the right counts, and plays the answer, is only tested.
 - **In every mode, home is middle C and the scale's first note, and the gaps are mode 1's in the same order, starting from there.** Each seed's pitch is one angle further round than the last's (`head.stet`, `mode.stet`). That a seed is drawn in the direction of that pitch, and that the page turns the head and the scale to the same home, are only tested.
-- **A change of mode keeps the scale's angle, its size, its two steps and its gold seeds,** and a count is offered whichever seed is home (`mode.stet`, `scale.stet`). Picking a mode sets neither the angle, the seed count nor the picked scale, and starts no tone (`tuning.stet`, `playing.stet`). That nothing else on the page does so in response is only tested.
+- **A change of mode keeps the scale's angle, its size, its two steps and its gold seeds,** and the offered counts are right whichever seed is home (`mode.stet`, `scale.stet`). Picking a mode sets neither the angle, the seed count nor the picked scale, and starts no tone (`tuning.stet`, `playing.stet`). That nothing else on the page does so in response is only tested.
 - **The mode that you picked is used if the scale has it.** Otherwise the last stands in, or mode 1 if there's no scale, and stepping wraps round (`mode.stet`). That the page keeps the picked mode, and the modes' names, are only tested.
 - **A note of the scale is carried to the same place and octave in another mode, and no other note is carried.** So a typing key's note is carried to what that key then plays (`mode.stet`). That held notes do glide there, or are let go, is only tested.
 - **Every typing key has just the note that's described above, or is blank just when that says.** A row skips no note of the scale, and every note can be brought onto the home row. After any move that's allowed, A plays, and no key is more than two octaves below middle C (`layout.stet`). Which key of your keyboard is which, exactly how far they may move, and that the page keeps to that, are only tested.

@@ -176,7 +176,7 @@ fn Head.pitch_at(self, index: Int) -> Int {
 }
 
 // An angle, a seed count and a home settle the gaps, however the head was grown.
-proof fn same_seeds_same_gaps(a: Head, b: Head) {
+pub proof fn same_seeds_same_gaps(a: Head, b: Head) {
   require a.angle == b.angle and a.seed_count == b.seed_count and a.home == b.home
   claim a.gaps() == b.gaps()
 
