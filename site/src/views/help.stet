@@ -63,8 +63,8 @@ view Explanation() {
     <strong>"Any note can be home. "</strong>
     "A scale has a mode for each of its notes. In mode 2, seed 2 is home: it wears the blue ring, "
     "and the head turns so that it points up and sounds C. The steps are the same, but begin in "
-    "another place, which is all that sets major apart from minor. Step through the modes with [ and "
-    "], the two keys to the right of P, or pick one from the list beside the scale."
+    "another place, which is all that sets major apart from minor. Step through the modes with "
+    "[ and ], the two keys to the right of P, or pick one from the list beside the scale."
   </p>
   <p>
     <strong>"Try this. "</strong>
