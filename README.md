@@ -6,6 +6,7 @@ A seed head that you can play, for anyone who's curious about the notes between 
 - **Turn the angle** with the outer ring, the slider or ← and →. You can also type it as 7/12, 0.25 or 137.5°, pick one of six angles, or let it drift. Notes that you're holding bend with it.
 - **Pick a two-step scale** from the seed counts that the page has found. That many of the innermost seeds turn gold, grow petals and take over your typing keys, with middle C on the A key. ↑ and ↓ move the keys along the scale, and Escape stops everything.
 - **Pick a mode** to make another of the scale's seeds home. Step through them with [ and ] or the buttons beside the scale, or go straight to one from the list. A chord that you're holding changes with it.
+- **Type the size of a step** under the ruler, such as 193.2¢ for meantone's whole tone, and the page finds the angle.
 - **Copy link** shares the angle, the seed count, the scale and the mode. They also last through a reload, though how far a drift has turned is only kept when it stops or you change something.
 
 A head has 1 to 400 seeds, and a turn has at most 360,000 parts. If your scale disappears as you turn the angle or remove seeds, the nearest in size that the head has enough seeds for stands in for it, and the smaller wins a tie. The typing keys go by position, and are labeled as on a US keyboard. On a phone held sideways, the whole flower stays in view while the controls scroll beside it.
@@ -24,7 +25,7 @@ Where the spokes are faint, a moving finger starts a note only on a seed, as it'
 
 Each row of typing keys climbs the scale from left to right. If the scale has at most ten notes, each row starts an octave above the one below, and otherwise it goes on from where that one ends. The A key can be moved a row at a time, from an octave below middle C to two above it, and goes back when the scale's size changes. A key that would be four octaves or more above middle C is blank.
 
-↑ and ↓ move the typing keys wherever the focus is, except in the fraction field and the help. A slider that you've clicked or tabbed to keeps ← and →, even with Shift, and Home and End. Once Enter has accepted a typed angle, all the keys work as on a fresh page, where ← and → nudge it by 0.01°.
+↑ and ↓ move the typing keys wherever the focus is, except in a text field and the help. A slider that you've clicked or tabbed to keeps ← and →, even with Shift, and Home and End. Once Enter has accepted a typed angle or step, all the keys work as on a fresh page, where ← and → nudge it by 0.01°.
 
 Escape, even in the help, or hiding the tab, stops everything. Within a quarter of a second, and with no click, the held notes, the drone, the tones that were ringing and the echo are gone for good. The next note sounds at once and in full, with its own echo, and coming back to the tab starts nothing. Lifting a finger or a key lets its tone ring out. If the page only loses the focus and stays in view, it lets go of the notes that you're holding in the same way, and the drone, the drift and a scale or spiral that it's playing carry on.
 
@@ -41,6 +42,20 @@ The typing keys, the ruler and the Scale button go up from home. The first Shift
 The mode that you picked is kept as the angle, the seeds and the scale change. While the scale has too few notes for it, the scale's last mode stands in. With no scale, seed 1 is home and the mode can't be changed. Piano and Mavila pick mode 2, and the other four angles pick mode 1. The address has the picked mode, as `&mode=2`, and leaves out mode 1. One that isn't a whole number from 1 to 400 is 1.
 
 Held notes bend with their seeds as the angle turns, so home stays still. When you step or go straight to another mode, a held note of the scale keeps its place, counted up from home, and its octave, and glides to its new pitch without sounding again. Any other is let go. If home moves for any other reason, they're all let go. A finger that the head has turned under keeps its note, or its silence, until it moves onto something other than what's now beneath it. The readout follows a note that glides, and otherwise stays with its seed.
+
+## Typing a step
+
+The sizes of the large and the small step are fields. Each takes a number of cents above zero, with up to three decimals, not counting zeros at the end, and with or without a ¢ after it. The page sets the angle at which that step has that size, and the other step changes to suit. The angle is exact if it fits in 360,000 parts. Otherwise it's the nearest that does, and of two that are equally near, the one with more parts.
+
+The scale keeps its number of notes, its seeds' order round the head, its order of large and small steps, and its mode. If it was standing in for another count, it becomes the picked one. The seed count and the picked mode stay, held notes bend, and the address follows.
+
+A size that can't keep the scale is refused, with advice:
+
+- **It's out of range.** The large step has to stay larger than the small, and the small larger than nothing. So with five large and two small, the large is between 171.429¢ and 240¢.
+- **It's so near a limit that the nearest angle is the limit itself.** A large step of 171.429¢ there would give 4/7, whose seven steps are equal.
+- **The scale has two steps only at this exact angle,** as 8 to 11 notes have at 7/12. Any turn would split its small steps into two sizes, so it takes only the sizes that it has.
+
+The fields behave as the angle's does. Going into one stops a drift, and no key plays while it has the focus. A key that's still holding a note doesn't repeat into it. Enter or leaving accepts the text, and Escape puts the figure back. A figure that hasn't been edited changes nothing, but one that's typed again counts, since what's shown is rounded. Refused text changes nothing that you hear or share. It stays, with its advice over the ruler's piano, until you press Escape, edit either step, or change the angle or the scale.
 
 ## The rules
 
