@@ -85,6 +85,24 @@ fn Fraction.inverse_after(self, whole: Int) -> Fraction {
   Fraction { top: @bottom, bottom: @top - whole * @bottom }
 }
 
+// The angle that's nearest to `top / bottom` of a turn, or none if that's the whole turn. Of two
+// that are equally near, it's the one with more parts.
+pub fn Angle.nearest(top: Int, bottom: Int) -> Angle? {
+  require 0 <= top < bottom
+
+  // The simplest fraction between these two is always their tops' sum over their bottoms' sum.
+  var low = Fraction { top: 0, bottom: 1 }, high = Fraction { top: 1, bottom: 1 }
+  while low.bottom + high.bottom <= ticks_per_turn {
+    middle = Fraction { top: low.top + high.top, bottom: low.bottom + high.bottom }
+    if middle.top * bottom <= top * middle.bottom { low = middle } else { high = middle }
+  }
+
+  below = (top * low.bottom - low.top * bottom) * high.bottom
+  above = (high.top * bottom - top * high.bottom) * low.bottom
+  best = if below < above or (below == above and low.bottom > high.bottom) { low } else { high }
+  if best.top == best.bottom { none } else { Angle(best.top, best.bottom) }
+}
+
 pub fn Angle.fraction_text(self) -> Text { "{@share}/{@parts}" }
 
 pub fn Angle.degrees_text(self) -> Text {
