@@ -51,9 +51,9 @@ The scale keeps its number of notes, its seeds' order round the head, its order 
 
 A size that can't keep the scale is refused, with advice:
 
-- **It's out of range.** The large step has to stay larger than the small, and the small larger than nothing. So with five large and two small, the large is between 171.429¢ and 240¢.
-- **It's so near a limit that the nearest angle is the limit itself.** A large step of 171.429¢ there would give 4/7, whose seven steps are equal.
-- **The scale has two steps only at this exact angle,** as 8 to 11 notes have at 7/12. Any turn would split its small steps into two sizes, so it takes only the sizes that it has.
+- **It's out of range.** The large step has to stay larger than the small, and the small larger than nothing. So with five large and two small, the large is over 171.429¢ and under 240¢.
+- **It's so near a limit that the nearest angle is the limit itself.** With one large and three small, a small step of 0.001¢ would be rounded to nothing.
+- **The scale has two steps only at this exact angle,** as 8 to 11 notes have at 7/12. Any turn would split its small steps into two sizes, so it takes no size that would move the angle.
 
 The fields behave as the angle's does. Going into one stops a drift, and no key plays while it has the focus. A key that's still holding a note doesn't repeat into it. Enter or leaving accepts the text, and Escape puts the figure back. A figure that hasn't been edited changes nothing, but one that's typed again counts, since what's shown is rounded. Refused text changes nothing that you hear or share. It stays, with its advice over the ruler's piano, until you press Escape, edit either step, or change the angle or the scale.
 
