@@ -55,7 +55,7 @@ A size that can't keep the scale is refused, with advice:
 - **It's so near a limit that the nearest angle is the limit itself.** With one large and three small, a small step of 0.001¢ would be rounded to nothing.
 - **The scale has two steps only at this exact angle,** as 8 to 11 notes have at 7/12. Any turn would split its small steps into two sizes, so it takes no size that would move the angle.
 
-The fields behave as the angle's does. Going into one stops a drift, and no key plays while it has the focus. A key that's still holding a note doesn't repeat into it. Enter or leaving accepts the text, and Escape puts the figure back. A figure that hasn't been edited changes nothing, but one that's typed again counts, since what's shown is rounded. Refused text changes nothing that you hear or share. It stays, with its advice over the ruler's piano, until you press Escape, edit either step, or change the angle or the scale.
+The fields behave as the angle's does. Going into one stops a drift, and no key plays while it has the focus. A key that's still holding a note doesn't repeat into it. Enter or leaving accepts the text, and Escape puts the figure back. A figure that hasn't been edited changes nothing, but one that's typed again counts, since what's shown is rounded. Refused text changes nothing that you hear or share. It stays, with its advice over the ruler's piano, until you press Escape, edit the other step, or change the angle or the scale.
 
 ## The rules
 

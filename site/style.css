@@ -12,10 +12,11 @@
   --large-step: #f0b84a;
   --small-step: #6cc5b0;
   --mode-button: 1.85rem;
+  --step-field: 1.7rem;
 }
 
 @media (pointer: coarse), (max-width: 56rem), (max-height: 32rem) {
-  :root { --mode-button: 2.75rem }
+  :root { --mode-button: 2.75rem; --step-field: 2.75rem }
 }
 
 .step-large { --step-color: var(--large-step) }

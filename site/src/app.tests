@@ -21,6 +21,7 @@ test "all of it fits 1366×768 without scrolling, and the keys stay put with or 
   board = tab.bounding_box(css(".board"))
   for link in [
     "/?angle=7/12&scale=7&mode=3", "/?angle=1/400&seeds=400&scale=399&mode=399", "/?angle=1/2",
+    "/?angle=102113/351427&seeds=265&scale=265",
   ] {
     tab.visit(link)
     expect tab.bounding_box(css(".page")).height <= 768.0

@@ -55,6 +55,16 @@ pub fn set_head(tab: BrowserTab, fraction: Str, seeds: Int) {
   tab.type("Seeds", "{seeds}")
 }
 
+pub const large_field = "Size of the large step, in cents"
+pub const small_field = "Size of the small step, in cents"
+
+// Each step as it reads, with what's in its field.
+pub fn steps(tab: BrowserTab) -> List<Text> {
+  fields = [large_field, small_field]
+  words = tab.texts(css("#steps form"))
+  List.filled_by(words.size, i => words[i].replace("¢", "{tab.value(fields[i])}¢"))
+}
+
 pub fn flower() -> Text { css(".flower") }
 
 pub fn press_flower(tab: BrowserTab, x: F64, y: F64) {

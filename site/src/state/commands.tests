@@ -1,5 +1,7 @@
 import test_tabs { BrowserTab, css, open_tab, role, wait }
-import ../listening { Silent, heard, now_sounding, open_diatonic, still_held }
+import ../listening {
+  Silent, heard, large_field, now_sounding, open_diatonic, small_field, still_held,
+}
 import ../sound/speaker { Speaker }
 
 with test_tabs, Speaker = Silent {}
@@ -81,7 +83,10 @@ test "whichever control has the focus, ↑ and ↓ move the typing keys and neve
         expect tab.texts(css("#degrees, #seed-count")) == ["210.000°", "20"]
       }
 
-      if tab.is_focused("Fraction of a turn") { continue }
+      if ["Fraction of a turn", large_field, small_field].any(field => tab.is_focused(field)) {
+        continue
+      }
+
       tab.press("a")
       expect heard().last() == hertz
     }

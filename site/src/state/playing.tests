@@ -1,5 +1,5 @@
 import test_tabs { css, open_tab, wait }
-import ../listening { Silent, flower, heard, now_sounding, open_diatonic, typed }
+import ../listening { Silent, flower, heard, now_sounding, open_diatonic, steps, typed }
 
 with test_tabs, Speaker = Silent {}
 
@@ -75,7 +75,7 @@ test "after any steps, held keys sound as they would afresh, and only the mode h
     "/?angle={1 + Int(share) % (parts - 1)}/{parts}&seeds=21&scale={size}&mode={share}"
   )
   figures = css("#degrees, #seed-count, #scale-size, .counts, #steps")
-  before = (tab.texts(figures), tab.count(css(".in-scale")))
+  before = (tab.texts(figures) + steps(tab), tab.count(css(".in-scale")))
   for key in ["x", "a", "f"] { tab.key_down(key) }
   started = heard()
   for is_next in presses {
@@ -83,7 +83,8 @@ test "after any steps, held keys sound as they would afresh, and only the mode h
   }
 
   glided = now_sounding()
-  expect heard() == started and (tab.texts(figures), tab.count(css(".in-scale"))) == before
+  expect heard() == started
+  expect (tab.texts(figures) + steps(tab), tab.count(css(".in-scale"))) == before
   for key in ["x", "a", "f"] { tab.key_up(key) }
   expect now_sounding() == [] and typed(tab, "xaf") == glided
 }

@@ -4,8 +4,9 @@ import ../rules/disc { Disc }
 import ../rules/head { Head, SeedCount, max_seeds }
 import ../rules/mode as modes { Mode }
 import ../rules/preset { Preset }
-import ../rules/scale as scales { Scale }
+import ../rules/scale as scales { Scale, Step }
 import ../rules/spirals
+import ../rules/step_size { Cents }
 import ./address { Setting }
 
 // A hundredth of a degree is enough to see at the rim of a large head.
@@ -69,6 +70,14 @@ pub fn choose_preset(chosen: Preset) {
 pub fn choose_scale(size: SeedCount) {
   @wanted_size = size
   @seed_count = max(@seed_count, size)
+}
+
+// The scale becomes the picked one, since the count that it stood in for may be offered at the new
+// angle.
+pub fn set_step(step: Step, size: Cents) {
+  resized = step_size.resized(@scale else return, step, size)
+  @angle = resized.head.angle
+  @wanted_size = resized.head.seed_count
 }
 
 // This alone would let go of the held notes. `playing.change_mode` brings them along.

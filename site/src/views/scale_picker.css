@@ -16,21 +16,10 @@
   padding: 0;
 }
 
-.chosen { min-height: calc(6rem + var(--mode-button)) }
+.chosen { min-height: calc(4.65rem + var(--mode-button) + var(--step-field)) }
 
 .ungrown {
   background: none;
   box-shadow: inset 0 0 0 1px var(--border);
   color: var(--muted-foreground);
 }
-
-#steps {
-  display: flex;
-  flex-wrap: wrap;
-  gap: 0 0.9rem;
-  margin-top: 0.3rem;
-}
-
-.large { color: var(--large-step) }
-.small { color: var(--small-step) }
-.sum { margin-left: auto }

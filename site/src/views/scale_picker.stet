@@ -1,11 +1,10 @@
 // Offers the two-step scales, and describes the one that's chosen.
 import ../rules/head { SeedCount }
-import ../rules/note { cents }
-import ../rules/scale { Scale }
 import ../state/drift
 import ../state/tuning
 import ./mode_picker { ModePicker }
 import ./ruler { Ruler }
+import ./steps { Steps }
 
 const count_width = 40
 const counts_before_chosen = 6
@@ -67,26 +66,4 @@ view Counts() {
       </button>
     }
   </div>
-}
-
-// The cents are rounded, so the sum is shown in whole parts of an octave, where it's exact.
-view Steps(scale: Scale) {
-  live angle = scale.head.angle
-  live counts = scale.step_counts()
-
-  // Rounding must never make a step look like nothing, or the two steps look alike.
-  live finest = cents(min(scale.small, scale.large - scale.small), @angle)
-  live places = if @finest < 0.2 { 3 } else { 1 }
-
-  <p id="steps">
-    <span class="large">
-      "{@counts.0} large of {cents(scale.large, @angle).to_fixed(@places)}¢"
-    </span>
-    <span class="small">
-      "{@counts.1} small of {cents(scale.small, @angle).to_fixed(@places)}¢"
-    </span>
-    <span class="sum">
-      "({@counts.0}×{scale.large} + {@counts.1}×{scale.small}) / {@angle.parts} = 1 octave"
-    </span>
-  </p>
 }

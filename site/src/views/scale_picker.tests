@@ -1,5 +1,5 @@
 import test_tabs { BrowserTab, css, open_tab, wait }
-import ../listening { open_head }
+import ../listening { open_head, steps }
 
 with test_tabs
 
@@ -10,8 +10,8 @@ test "the piano's angle offers its two-step counts, and describes the one that's
   expect tab.texts(css(".counts button")) == ["2", "3", "5", "7", "8", "9", "10", "11"]
   tab.click("Scale of 5 notes")
   expect chosen(tab) == ["5"]
-  expect tab.texts(css("#steps span"))
-    == ["2 large of 300.0¢", "3 small of 200.0¢", "(2×3 + 3×2) / 12 = 1 octave"]
+  expect steps(tab) == ["2 large of 300.0¢", "3 small of 200.0¢"]
+  expect tab.texts(css("#steps .sum")) == ["(2×3 + 3×2) / 12 = 1 octave"]
   expect tab.texts(css(".piano div")).join(" ") == "C C♯ D E♭ E F F♯ G A♭ A B♭ B C"
   expect tab.name_of(css(".ruler")) == "The steps up from C: small, small, large, small, large"
   expect tab.count(css(`.ruler .step-large[style*="flex-grow: 3"]`)) == 2
@@ -58,7 +58,7 @@ test "an angle with only equal gaps offers nothing, and says why" {
 
 test "two steps that are nearly the same are still told apart" {
   tab = open_head("100000/299999", 3)
-  expect tab.texts(css("#steps span"))[..2] == ["2 large of 400.001¢", "1 small of 399.997¢"]
+  expect steps(tab) == ["2 large of 400.001¢", "1 small of 399.997¢"]
 }
 
 test "the chosen count is scrolled into view when there are hundreds" {
