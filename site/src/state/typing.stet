@@ -45,3 +45,8 @@ pub fn press(event: KeyEvent) {
 }
 
 pub fn release(event: KeyEvent) { playing.let_go(:typing(event.code)) }
+
+// A field calls this, so that the keys of a chord that's still held don't type into it.
+pub fn drop_held_repeats(event: KeyEvent) {
+  if event.repeat and playing.note_of(:typing(event.code)) is not none { event.prevent_default() }
+}

@@ -189,3 +189,15 @@ test "no key plays or runs a command in a field, and they all do after Enter" {
   expect heard() == [261.6, 523.3] and mode(tab)[0] == "Mode 3 of 7"
   expect tab.texts(css("#degrees")) == ["210.010°"]
 }
+
+test "a key that's holding a note doesn't repeat into a field, though any other does" {
+  tab = open_diatonic(5)
+  tab.key_down("g")
+  tab.type(large_field, "2")
+  tab.key_repeat("g")
+  tab.key_down("0")
+  tab.key_repeat("0")
+  expect tab.value(large_field) == "200" and now_sounding() == [392.0]
+  tab.key_up("g")
+  expect now_sounding() == []
+}
