@@ -60,6 +60,12 @@ view Explanation() {
     "and that many seeds turn gold, grow petals and take over your typing keys."
   </p>
   <p>
+    <strong>"Type the size of a step. "</strong>
+    "Under the ruler, type either step in cents, and the page finds the angle that gives it. The "
+    "scale keeps its notes and its mode, and the other step changes to suit. For meantone, choose "
+    "Piano and make the large step 193.2."
+  </p>
+  <p>
     <strong>"Any note can be home. "</strong>
     "A scale has a mode for each of its notes. In mode 2, seed 2 is home: it wears the blue ring, "
     "and the head turns so that it points up and sounds C. The steps are the same, but begin in "

@@ -201,3 +201,40 @@ test "a key that's holding a note doesn't repeat into a field, though any other 
   tab.key_up("g")
   expect now_sounding() == []
 }
+
+test "the help says that a step can be typed" {
+  tab = open_diatonic(1)
+  tab.click("How it works")
+  expect tab.has_text(role(:dialog), "Under the ruler, type either step in cents")
+}
+
+test "the fields and their advice fit a laptop and a phone, and the advice moves nothing" {
+  set_time_limit(120s)
+  tab = open_tab(each("/?angle=102113/351427&seeds=265&scale=265", "/?angle=1/360000&scale=2"))
+  parts = css("#steps input, .modes, .board")
+  for (width, height) in [(320, 568), (390, 844), (568, 320), (844, 390), (1366, 768)] {
+    tab.resize(width, height)
+    tab.type(large_field, "193.157¢")
+    before = tab.bounding_boxes(parts)
+    tab.press("enter")
+    advice = tab.bounding_box(role(:alert))
+    expect tab.bounding_boxes(parts) == before and not before.any(part => part.overlaps(advice))
+    expect not tab.overflows_horizontally(css("html, #steps, #steps input"))
+    if width == 1366 {
+      expect tab.bounding_box(css(".page")).height <= 768.0
+    } else {
+      expect tab.bounding_boxes(css("#steps input")).all(box => min(box.width, box.height) >= 44.0)
+    }
+
+    tab.press("escape")
+  }
+}
+
+test "on a phone, Enter leaves the steps in view" {
+  tab = open_diatonic(2)
+  tab.resize(390, 600)
+  tab.type(large_field, "204")
+  before = tab.bounding_box(large_field)
+  tab.press("enter")
+  expect angle(tab) == "117/200" and (tab.bounding_box(large_field).y - before.y).abs() < 30.0
+}
