@@ -72,6 +72,9 @@ An angle is a pair of whole numbers, and so every pitch and gap is a whole numbe
 - **A change of mode keeps the scale's angle, its size, its two steps and its gold seeds,** and the offered counts are right whichever seed is home (`mode.stet`, `scale.stet`). Picking a mode sets neither the angle, the seed count nor the picked scale, and starts no tone (`tuning.stet`, `playing.stet`). That nothing else on the page does so in response is only tested.
 - **The mode that you picked is used if the scale has it.** Otherwise the last stands in, or mode 1 if there's no scale, and stepping wraps round (`mode.stet`). That the page keeps the picked mode, and the modes' names, are only tested.
 - **A note of the scale is carried to the same place and octave in another mode, and no other note is carried.** So a typing key's note is carried to what that key then plays (`mode.stet`). That held notes do glide there, or are let go, is only tested.
+- **A step's size that's accepted keeps the scale's number of notes, its home, and the order of its seeds and of its large and small steps** (`step_size.stet`). That's because it's checked on every call, and the size is refused otherwise. Once that many notes are picked, the scale is the one that's chosen at the new angle.
+- **No other angle that keeps the scale gives the step more nearly that size** (`step_size.stet`, `angle.stet`, `shape.stet`). Reading the text, that a size is refused only for the reasons above, and which of two equally near angles is taken, are only tested.
+- **Setting a step's size leaves the seed count and the picked mode alone, and a size that's refused leaves the angle and the picked scale too** (`tuning.stet`). That the page takes the new angle and picks the scale, that unreadable text changes nothing, and how the fields behave, are only tested.
 - **Every typing key has just the note that's described above, or is blank just when that says.** A row skips no note of the scale, and every note can be brought onto the home row. After any move that's allowed, A plays, and no key is more than two octaves below middle C (`layout.stet`). Which key of your keyboard is which, exactly how far they may move, and that the page keeps to that, are only tested.
 - **A point on a seed finds a key of that seed's pitch,** whatever spokes run under it. Where seeds overlap, the one with the nearest center wins, and an exact tie is left open. Unless the spokes are bold, a point finds no other pitch than the nearest seed's, except on that key's spoke (`disc.stet`). Which heads have bold spokes is only tested. Where and how large the seeds are drawn, which point a finger is on, and how far that is from each seed or spoke, are only tested.
 - **Among faint spokes, a moving finger starts no note but that of a seed or a petal that it's on.** And in any head, a finger that comes onto a seed, nearer to its center than to any other's, is then holding its pitch (`stroke.stet`). Both are about one step of a stroke. A finger that the head has turned under takes no step until it moves onto something else. That, dividing a stroke into steps, the distances, which petal a point is on, when a key is kept, and that the page plays the answer, are only tested.
@@ -91,7 +94,7 @@ These are also **only tested**:
 - that a stroke, however quick, sounds each seed whose center it crosses, and each petal that's a fifth of a cent or more from the next. It may miss a seed that it only grazes;
 - that the keyboard alone can play every key of a head;
 - that the tuning and the mode last through a reload;
-- that the page fits 1366×768, and that the mode's controls fit a phone;
+- that the page fits 1366×768, and that the mode's controls and the steps' fields fit a phone;
 - that a head never has more than three sizes of gap;
 - that ↑ and ↓ never change the angle or the seed count;
 - that notes stop when a gesture is interrupted.

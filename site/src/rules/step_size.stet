@@ -1,7 +1,8 @@
 // Typing the size of a step, and finding the angle that gives it.
 import ./angle { Angle }
-import ./head { Head }
-import ./scale { Scale, Step }
+import ./head { Head, SeedCount, max_seeds }
+import ./scale { Scale, Step, nearest_count, two_step_counts }
+import ./shape { gaps_are_alike, has_same_shape }
 
 pub type Cents = Decimal(3)
 
@@ -32,19 +33,80 @@ pub fn parse(text: Str) -> Cents {
 
 // The same scale, at the angle where this step has this size.
 pub fn resized(scale: Scale, step: Step, size: Cents) -> Scale {
-  angle = angle_for(scale, step, size) else fail why_not(scale, step, size)
+  claim if succeeds { has_same_shape(result, scale) }
+
+  // No angle that keeps the scale gives the step more nearly that size.
+  claim if succeeds {
+    every other: Scale {
+      not has_same_shape(other, scale) or is_size_as_near(result, other, step, size)
+    }
+  }
+
+  stride = stride_of(scale, step)
+  angle = stride.angle_for(size) else fail why_not(scale, step, size)
   same_scale_at(scale, angle) else fail why_not(scale, step, size)
 }
 
-// A step is so many angles, less some whole turns. This solves that for the angle.
-fn angle_for(scale: Scale, step: Step, size: Cents) -> Angle? {
-  if not (0 < size.units < octave) { return none }
+// The player is never left with another scale than the one that they were tuning.
+pub proof fn resized_scale_is_chosen(scale: Scale, step: Step, size: Cents, seed_count: SeedCount) {
+  require scale.size() <= seed_count
+  claim if resized(scale, step, size) returns tuned {
+    offered = two_step_counts(tuned.head.angle, max_seeds)
+    nearest_count(offered, seed_count, tuned.head.seed_count) == scale.head.seed_count
+  }
+}
+
+pub spec fn is_size_as_near(a: Scale, b: Scale, step: Step, size: Cents) -> Bool {
+  miss(a, step, size) * b.head.angle.parts <= miss(b, step, size) * a.head.angle.parts
+}
+
+// How far the step is from the size, in thousandths of a cent, times the angle's parts.
+spec fn miss(scale: Scale, step: Step, size: Cents) -> Int {
+  gap = match step {
+    :large => scale.large
+    :small => scale.small
+  }
+
+  (gap * 1200 * 1000 - size.units * scale.head.angle.parts).abs()
+}
+
+// A step is so many angles, less so many whole turns. Either may be negative.
+data Stride { angles: Int, turns: Int }
+
+spec fn gap_at(stride: Stride, angle: Angle) -> Int {
+  stride.angles * angle.share - stride.turns * angle.parts
+}
+
+fn stride_of(scale: Scale, step: Step) -> Stride {
+  // It's the same at every angle that keeps the scale.
+  claim every other: Scale {
+    not has_same_shape(other, scale) or gap_of(other, step) == gap_at(result, other.head.angle)
+  }
+
   (angle, gap) = (scale.head.angle, gap_of(scale, step))
   place = scale.head.gaps().find(gap) else panic("a scale has both of its steps")
   angles = seeds_spanned(scale, place)
-  turns = (angles * angle.share - gap) / angle.parts
-  top = if angles > 0 { turns * octave + size.units } else { -turns * octave - size.units }
-  bottom = angles.abs() * octave
+  stride = Stride { angles, turns: (angles * angle.share - gap) / angle.parts }
+  prove every other: Scale {
+    not has_same_shape(other, scale) or gap_of(other, step) == gap_at(stride, other.head.angle)
+  } by {
+    if has_same_shape(other, scale) { gaps_are_alike(scale, other, place, angles, stride.turns) }
+  }
+
+  stride
+}
+
+fn Stride.angle_for(self, size: Cents) -> Angle? {
+  claim if result is some(angle) {
+    every other: Angle {
+      (gap_at(self, angle) * octave - size.units * angle.parts).abs() * other.parts
+        <= (gap_at(self, other) * octave - size.units * other.parts).abs() * angle.parts
+    }
+  }
+
+  if not (0 < size.units < octave) { return none }
+  top = if @angles > 0 { @turns * octave + size.units } else { -@turns * octave - size.units }
+  bottom = @angles.abs() * octave
   if 0 <= top < bottom { Angle.nearest(top, bottom) } else { none }
 }
 
@@ -58,6 +120,8 @@ fn seeds_spanned(scale: Scale, place: Int) -> Int {
 }
 
 fn same_scale_at(scale: Scale, angle: Angle) -> Scale? {
+  claim if result is some(found) { found.head.angle == angle and has_same_shape(found, scale) }
+
   head = Head(angle, scale.head.seed_count)
   if head.has_merged_seeds() { return none }
   turned = try Scale.of(head.turned_to(scale.head.home))

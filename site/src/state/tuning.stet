@@ -75,6 +75,9 @@ pub fn choose_scale(size: SeedCount) {
 // The scale becomes the picked one, since the count that it stood in for may be offered at the new
 // angle.
 pub fn set_step(step: Step, size: Cents) {
+  claim @seed_count == old @seed_count and @wanted_mode == old @wanted_mode
+  claim if fails { @angle == old @angle and @wanted_size == old @wanted_size }
+
   resized = step_size.resized(@scale else return, step, size)
   @angle = resized.head.angle
   @wanted_size = resized.head.seed_count
