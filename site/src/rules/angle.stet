@@ -144,6 +144,7 @@ proof fn none_between(low: Fraction, high: Fraction, other: Fraction) {
   require are_neighbors(low, high) and 0 < other.bottom < low.bottom + high.bottom
   claim is_at_most(other, low) or is_at_most(high, other)
 
+  // For a fraction between them, both parentheses would be at least 1, and its bottom too large.
   prove other.bottom
     == low.bottom * (high.top * other.bottom - other.top * high.bottom)
       + high.bottom * (other.top * low.bottom - low.top * other.bottom)

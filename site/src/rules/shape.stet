@@ -25,18 +25,13 @@ pub proof fn gaps_are_alike(scale: Scale, other: Scale, place: Int, angles: Int,
 
   gap_by_laps(scale, place)
   gap_by_laps(other, place)
+
+  // Both ends of the gap have the same seed, which has passed home as often in either scale.
   same_laps(other, scale, seed_at(scale, place))
   same_laps(other, scale, seed_at(scale, next_place(scale, place)))
   prove seed_at(other, place) == seed_at(scale, place)
   prove seed_at(other, next_place(other, place)) == seed_at(scale, next_place(scale, place))
   prove laps_across(other, place) == laps_across(scale, place)
-  division_undoes(laps_across(scale, place), scale.head.angle.parts)
-  prove turns == laps_across(scale, place)
-}
-
-proof fn division_undoes(count: Int, parts: Int) {
-  require parts > 0
-  claim count * parts / parts == count
 }
 
 pub spec fn seed_at(scale: Scale, place: Int) -> Int { scale.head.keys[place].first_seed }
@@ -90,11 +85,6 @@ proof fn next_pitch(angle: Angle, seed: Int) {
 
   spec rise = angle.pitch(seed + 1) - angle.pitch(seed)
   claim rise == angle.share or rise == angle.share - angle.parts
-
-  sum = angle.pitch(seed) + angle.share
-  carry = if sum < angle.parts { 0 } else { 1 }
-  turns = seed * angle.share / angle.parts + carry
-  division_is_unique((seed + 1) * angle.share, angle.parts, turns, sum - carry * angle.parts)
 }
 
 // The seeds' order alone says when they pass home.
