@@ -79,7 +79,7 @@ pub fn set_step(step: Step, size: Cents) {
   claim if fails { @angle == old @angle and @wanted_size == old @wanted_size }
 
   resized = step_size.resized(@scale else return, step, size)
-  @angle = resized.head.angle
+  set_angle(resized.head.angle)
   @wanted_size = resized.head.seed_count
 }
 

@@ -89,6 +89,17 @@ test "a mode that's standing in stays in use, and the picked one is kept" {
   expect address(tab) == "/?angle=7/12&seeds=24&scale=7&mode=8"
 }
 
+test "the largest scale takes the finest step that keeps it, and refuses a finer one" {
+  set_time_limit(120s)
+  tab = open_tab("/?angle=1/400&seeds=400&scale=399&mode=399")
+  enter(tab, small_field, "0.001")
+  expect tab.texts(role(:alert))
+    == ["That's so near this step's limit that the nearest angle would lose the scale."]
+  enter(tab, small_field, "0.002")
+  expect steps(tab) == ["1 large of 1198.673¢", "398 small of 0.003¢"]
+  expect address(tab) == "/?angle=1/360000&seeds=400&scale=399&mode=399"
+}
+
 test "text that isn't a size is refused with advice, until Escape brings back the figure" {
   set_time_limit(120s)
   tab = open_diatonic(1)
