@@ -59,36 +59,53 @@ The fields behave as the angle's does. Going into one stops a drift, and no key 
 
 ## The rules
 
-An angle is a pair of whole numbers, and so every pitch and gap is a whole number of parts of an octave. These rules are **proved** for every angle, seed count and mode:
+An angle is a pair of whole numbers, and so every pitch and gap is a whole number of parts of an octave. The rules below are **proved** for every angle, seed count and mode.
 
-- **Every angle is in its lowest terms** (`angle.stet`). Reading a typed angle, and finding the fraction for a place on the dial, are only tested.
-- **A share of a turn that fits in 360,000 parts becomes exactly that angle** (`angle.stet`). Getting the share's digits from the text, and rounding any other, are only tested.
+Most are about the functions that work out an answer. That the page gives them the right values, and then draws and plays what they return, is **only tested**. So is reading anything that you type. Each rule names any other gap of its own.
+
+Angles and scales:
+
+- **Every angle is in its lowest terms** (`angle.stet`). Finding the fraction for a place on the dial is only tested.
+- **A share of a turn that fits in 360,000 parts becomes exactly that angle** (`angle.stet`). Rounding any other is only tested.
 - **Seeds with the same pitch merge into exactly one key.** Every seed is on a key of its own pitch, no two keys have the same pitch, and every key has a seed. Each seed begins a new key until every part of the turn has one (`head.stet`).
-- **The gaps always total one octave,** and none is empty (`head.stet`). So do the large and small steps that are counted for a scale (`scale.stet`).
+- **The gaps always total one octave,** and none is empty (`head.stet`). A scale's large and small steps, as they're counted, total one octave too (`scale.stet`). Showing them in cents is only tested.
 - **A two-step scale has exactly two sizes of gap.** No other kind of scale can be made. The search finds every seed count that gives one, in rising order, and no other count (`scale.stet`).
-- **An offered count is its scale's number of notes,** one for each of that many innermost seeds. A seed counts as gold just if it has one of their pitches (`scale.stet`, `head.stet`). Drawing the buttons, the petals and the gold is only tested.
-- **The scale that you picked is kept while it's offered and has its seeds.** Otherwise the nearest that is stands in, the smaller wins a tie, and there's none only if no offered count fits the head (`scale.stet`). That the page passes in the right counts, and plays the answer, is only tested.
-- **In every mode, home is middle C and the scale's first note, and the gaps are mode 1's in the same order, starting from there.** Each seed's pitch is one angle further round than the last's (`head.stet`, `mode.stet`). That a seed is drawn in the direction of that pitch, and that the page turns the head and the scale to the same home, are only tested.
-- **A change of mode keeps the scale's angle, its size, its two steps and its gold seeds,** and the offered counts are right whichever seed is home (`mode.stet`, `scale.stet`). Picking a mode sets neither the angle, the seed count nor the picked scale, and starts no tone (`tuning.stet`, `playing.stet`). That nothing else on the page does so in response is only tested.
-- **The mode that you picked is used if the scale has it.** Otherwise the last stands in, or mode 1 if there's no scale, and stepping wraps round (`mode.stet`). That the page keeps the picked mode, and the modes' names, are only tested.
-- **A note of the scale is carried to the same place and octave in another mode, and no other note is carried.** So a typing key's note is carried to what that key then plays (`mode.stet`). That held notes do glide there, or are let go, is only tested.
-- **A step's size that's accepted keeps the scale's number of notes, its home, and the order of its seeds and of its large and small steps** (`step_size.stet`). That's because it's checked on every call, and the size is refused otherwise. Once that many notes are picked, the scale is the one that's chosen at the new angle.
-- **No other angle that keeps the scale gives the step more nearly that size** (`step_size.stet`, `angle.stet`, `shape.stet`). Reading the text, that a size is refused only for the reasons above, and which of two equally near angles is taken, are only tested.
-- **Setting a step's size leaves the seed count and the picked mode alone, and a size that's refused leaves the angle and the picked scale too** (`tuning.stet`). That the page takes the new angle and picks the scale, that unreadable text changes nothing, and how the fields behave, are only tested.
-- **Every typing key has just the note that's described above, or is blank just when that says.** A row skips no note of the scale, and every note can be brought onto the home row. After any move that's allowed, A plays, and no key is more than two octaves below middle C (`layout.stet`). Which key of your keyboard is which, exactly how far they may move, and that the page keeps to that, are only tested.
-- **A point on a seed finds a key of that seed's pitch,** whatever spokes run under it. Where seeds overlap, the one with the nearest center wins, and an exact tie is left open. Unless the spokes are bold, a point finds no other pitch than the nearest seed's, except on that key's spoke (`disc.stet`). Which heads have bold spokes is only tested. Where and how large the seeds are drawn, which point a finger is on, and how far that is from each seed or spoke, are only tested.
-- **Among faint spokes, a moving finger starts no note but that of a seed or a petal that it's on.** And in any head, a finger that comes onto a seed, nearer to its center than to any other's, is then holding its pitch (`stroke.stet`). Both are about one step of a stroke. A finger that the head has turned under takes no step until it moves onto something else. That, dividing a stroke into steps, the distances, which petal a point is on, when a key is kept, and that the page plays the answer, are only tested.
-- **A note's piano name and cents add up to its pitch,** to within half a cent, and it's never more than 50 cents from that name (`note.stet`). The twelve names, and writing the label, are only tested.
-- **No tone starts while the browser says that the tab is hidden** (`playing.stet`, `app.stet`).
-- **Stopping everything asks the synthesizer for silence, and starts no tone.** Nothing else asks for it (`commands.stet`, `app.stet`). That Escape and hiding the tab do stop everything, and the silence itself, are only tested.
-- **A note that's played in a visible tab asks the synthesizer for its own frequency, and no other** (`playing.stet`). The formula for that frequency, the drone's pitch and bending are only tested.
-- **Every tone that starts is listed, as held or as the drone.** A finger or a key that lets go releases its own tone and no other, letting go of everything releases all that are listed as held, and turning off the drone releases that (`playing.stet`). That a tone stays listed while others come and go, and that lifting a finger, Escape and leaving the page do let go, are only tested.
+- **An offered count is its scale's number of notes,** one for each of that many innermost seeds. A seed counts as gold if it has one of their pitches, and not otherwise (`scale.stet`, `head.stet`).
+- **The scale that you picked is kept while it's offered and the head has enough seeds for it.** Otherwise the nearest such scale stands in, and the smaller wins a tie. You're left with no scale only if none fits the head (`scale.stet`).
 
-The proofs are about calls that return, and don't rule out a panic. Those about tones stop at the synthesizer's port, and rely on Stet's experimental model of a page. A range that the compiler can't prove, such as that the dial's fraction has at most 360,000 parts, is **checked at run time**.
+Modes:
+
+- **In every mode, home is middle C and the scale's first note.** The gaps are mode 1's in the same order, starting from home, and each seed's pitch is one angle further round than the last's (`head.stet`, `mode.stet`).
+- **A change of mode keeps the scale's angle, its size, its two steps and its gold seeds,** and the offered counts are right in every mode (`mode.stet`, `scale.stet`). Picking a mode leaves the angle, the seed count and the picked scale alone, and starts no tone (`tuning.stet`, `playing.stet`). That nothing else on the page then changes them or starts one is only tested.
+- **The mode that you picked is used if the scale has it.** Otherwise the last stands in, or mode 1 if there's no scale. Stepping wraps round (`mode.stet`). That the page remembers the picked mode, and the modes' names, are only tested.
+- **In a change of mode, a note of the scale keeps its place and its octave,** and no other note is carried over. So a held typing key is given the note that it would play if you pressed it again (`mode.stet`). The glide, and letting go of the others, are only tested.
+
+Typing a step:
+
+- **A size that's accepted keeps the scale:** its number of notes, its home, and the order of its seeds and of its large and small steps. This is checked on every call, and the size is refused otherwise. The scale is still offered at the new angle, so no other has to stand in (`step_size.stet`).
+- **When a size is accepted, no other angle that keeps the scale comes nearer to it** (`step_size.stet`, `angle.stet`, `shape.stet`). That a good size is accepted at all, and which of two equally near angles is taken, are only tested.
+- **Setting a size leaves the seed count and the picked mode alone.** One that can't keep the scale leaves the angle and the picked scale alone too (`tuning.stet`). That an accepted size does set those two, that unreadable text changes nothing, and how the fields behave, are only tested.
+
+Playing:
+
+- **Every typing key has the note that's described above, and is blank only where that says.** A row skips no note of the scale, and every note can be brought onto the row that begins with A. After any move that's allowed, A plays, and no key is more than two octaves below middle C (`layout.stet`). Which key of your keyboard is which, and exactly how far they may move, are only tested.
+- **A press on a seed finds the key of that seed's pitch,** whatever spokes run under it. Where seeds overlap, the nearest center wins, even if that seed is drawn underneath, and an exact tie is left open. Unless the spokes are bold, a press on the head finds a key other than the nearest seed's only on that key's spoke (`disc.stet`).
+- **Among faint spokes, a moving finger starts no note but that of a seed or a petal that it's on.** In any head, a finger that comes onto a seed from off its key is then holding its pitch, and again the nearest center wins (`stroke.stet`). After Escape, a finger that slides along a bold spoke hasn't left its key, and stays silent.
+  - Both rules about a moving finger cover one small step of a stroke. Dividing a stroke into steps, when a held key is kept, and the pause after the head turns under a finger, are only tested.
+  - For presses and strokes alike, the geometry is only tested: where the seeds, spokes and petals are, how far a finger is from each, and which heads have bold spokes.
+- **A note's piano name and cents add up to its pitch,** to within half a cent, and it's never more than 50 cents from that name (`note.stet`). The twelve names, and writing the label, are only tested.
+
+Sound:
+
+- **No tone starts while the browser says that the tab is hidden** (`playing.stet`, `app.stet`).
+- **Stopping everything asks the synthesizer for silence, and starts no tone.** Nothing else asks for silence (`commands.stet`, `app.stet`). That Escape and hiding the tab do stop everything is only tested.
+- **A note that's played in a visible tab asks the synthesizer for its own frequency, and no other** (`playing.stet`). The formula for that frequency, the drone's pitch and bending are only tested.
+- **Every tone that starts is listed, as held or as the drone, so that it can be released.** Letting go of one note releases its tone and no other, letting go of everything releases all that are listed as held, and turning off the drone releases that (`playing.stet`). That a tone stays listed while others come and go is only tested. So is that lifting a finger or a key, Escape and leaving the page do let go.
+
+The proofs are about calls that return, and don't rule out a panic. Those about sound cover what the synthesizer is asked for, and not what it then plays. They also rely on Stet's experimental model of a page. A range that the compiler can't prove, such as that the dial's fraction has at most 360,000 parts, is **checked at run time**.
 
 These are also **only tested**:
 
-- that the page shows those keys and scales, and plays the one that's pressed;
 - finding the spirals;
 - that a press on a spoke sounds its key off the seeds, that a petal sounds its note, and that open ground is silent;
 - that a stroke, however quick, sounds each seed whose center it crosses, and each petal that's a fifth of a cent or more from the next. It may miss a seed that it only grazes;
