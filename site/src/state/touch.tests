@@ -1,5 +1,5 @@
 import random
-import test_tabs { BrowserTab, css, open_tab }
+import test_tabs { BrowserTab, css, open_tab, wait }
 import ../listening {
   Silent, flower, heard, now_sounding, open_diatonic, open_head, press_flower, set_head, still_held,
 }
@@ -168,6 +168,64 @@ test "a finger that the head turns under keeps its note, or its silence, until i
   expect heard().size == 1 and now_sounding() == kept
   tab.point_at(flower(), 0.0, -94.0)
   expect now_sounding() == [261.6]
+}
+
+// The seeds of a fresh page.
+fn sunflower_places() -> List<Point> { Disc(Head(Angle(377, 987), 233)).places }
+
+// How long a pixel of the screen is in the flower's picture.
+fn pixel_of(tab: BrowserTab) -> F64 { 1000.0 / tab.bounding_box(flower()).width }
+
+test "the mouse keeps the note that it has bent if it moves by a pixel, and can then strum on" {
+  tab = open_tab("/")
+  tab.resize(1366, 768)
+  (seed, second) = (sunflower_places()[199], sunflower_places()[1])
+  press_flower(tab, seed.x, seed.y)
+  for _ in 0..10 { tab.press("right") }
+  for x in [seed.x + pixel_of(tab), seed.x] { tab.point_at(flower(), x, seed.y) }
+  expect heard() == [263.7] and now_sounding() == [274.0]
+  tab.point_at(flower(), second.x, second.y)
+  expect now_sounding() == [341.0]
+}
+
+test "a trembling finger bends one tone while a second finger turns the ring" {
+  set_time_limit(120s)
+  tab = open_tab("/")
+  tab.resize(1024, 768)
+  (seed, pixel) = (sunflower_places()[199], pixel_of(tab))
+  tab.finger_down(flower(), seed.x, seed.y)
+  tab.finger_down(flower(), 0.0, -468.0, finger: 2)
+  for move in 1..=30 {
+    knob = Point.polar(F64(move) / 240.0, 468.0)
+    tab.finger_move(flower(), knob.x, knob.y, finger: 2)
+    tab.finger_move(flower(), seed.x + 2.0 * pixel * F64(move % 2), seed.y)
+  }
+
+  expect heard() == [263.7] and now_sounding() == [284.0]
+}
+
+test "in a drift, a trembling mouse holds one tone, and one that creeps along strums" {
+  set_time_limit(120s)
+  tab = open_tab("/")
+  tab.resize(1366, 768)
+  tab.set_frame_rate(10)
+  (seed, pixel) = (sunflower_places()[199], pixel_of(tab))
+  tab.click("Drift")
+  press_flower(tab, seed.x, seed.y)
+  for move in 1..=30 {
+    wait(100ms)
+    tab.point_at(flower(), seed.x + 2.0 * pixel * F64(move % 2), seed.y)
+  }
+
+  expect heard().size == 1 and still_held() == heard()
+  tab.pointer_up()
+  press_flower(tab, 0.0, 0.0)
+  for at in (Point { x: 0.0, y: 0.0 }).path_to(Point { x: 296.0, y: 0.0 }, pixel) {
+    wait(20ms)
+    tab.point_at(flower(), at.x, at.y)
+  }
+
+  expect heard()[1..].size >= 5 and tab.attribute("Drift", "aria-pressed") == "true"
 }
 
 test "a moving finger sounds the petals of a head with faint spokes" {
