@@ -49,9 +49,13 @@ pub fn typed(tab: BrowserTab, letters: Str) -> List<F64> {
   heard()[before..]
 }
 
-pub fn set_head(tab: BrowserTab, fraction: Str, seeds: Int) {
-  tab.type("Fraction of a turn", fraction)
+pub fn enter(tab: BrowserTab, field: Str, text: Str) {
+  tab.type(field, text)
   tab.press("enter")
+}
+
+pub fn set_head(tab: BrowserTab, fraction: Str, seeds: Int) {
+  enter(tab, "Fraction of a turn", fraction)
   tab.type("Seeds", "{seeds}")
 }
 

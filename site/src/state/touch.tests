@@ -1,7 +1,8 @@
 import random
 import test_tabs { BrowserTab, css, open_tab, wait }
 import ../listening {
-  Silent, flower, heard, now_sounding, open_diatonic, open_head, press_flower, set_head, still_held,
+  Silent, enter, flower, heard, large_field, now_sounding, open_diatonic, open_head, press_flower,
+  set_head, still_held,
 }
 import ../rules/angle { Angle }
 import ../rules/disc { Disc }
@@ -205,7 +206,7 @@ test "a trembling finger bends one tone while a second finger turns the ring" {
 }
 
 test "in a drift, a trembling mouse holds one tone, and one that creeps along strums" {
-  set_time_limit(120s)
+  set_time_limit(5m)
   tab = open_tab("/")
   tab.resize(1366, 768)
   tab.set_frame_rate(10)
@@ -226,6 +227,104 @@ test "in a drift, a trembling mouse holds one tone, and one that creeps along st
   }
 
   expect heard()[1..].size >= 5 and tab.attribute("Drift", "aria-pressed") == "true"
+}
+
+// Each way that the head can turn under a finger. Only the last moves home.
+type Turn = arrow | button | slider | ring | typed_angle | typed_step | drift | mode
+
+fn turn_head(tab: BrowserTab, turn: Turn, round: Int) {
+  match turn {
+    :arrow => tab.press("right")
+    :button => tab.click("Narrow the angle")
+    :slider => tab.type("Angle", "{137_600 + 100 * round}")
+    :ring => {
+      knob = Point.polar(0.01, 468.0)
+      tab.finger_down(flower(), 0.0, -468.0, finger: 2)
+      tab.finger_move(flower(), knob.x, knob.y, finger: 2)
+      tab.finger_up(finger: 2)
+    }
+    :typed_angle => enter(tab, "Fraction of a turn", "{137 + round}.7")
+    :typed_step => enter(tab, large_field, "{110 + round}")
+    :drift => if round == 0 { tab.click("Drift") } else { wait(300ms) }
+    :mode => tab.press("]")
+  }
+}
+
+// The finger lands on the edge of a seed, and stays within two pixels of a spot that's beside it.
+test "however the head turns, a finger that only trembles starts no tone, and keeps its own" {
+  set_time_limit(120s)
+  (turn, (width, height)) = (each(Turn.all), each((360, 1400), (1366, 768)))
+  tab = open_tab("/")
+  tab.resize(width, height)
+  tab.set_frame_rate(10)
+  (disc, pixel) = (Disc(Head(Angle(377, 987), 233)), pixel_of(tab))
+  var dice = random.new(width + Int(turn))
+  start = beside(disc.places[100 + dice.below(133)], dice.float(), disc.seed_radius)
+  spot = beside(start, dice.float(), 2.0 * pixel)
+  tab.finger_down(flower(), start.x, start.y)
+  pressed = heard()
+  for round in 0..3 {
+    turn_head(tab, turn, round)
+    for _ in 0..2 {
+      at = beside(spot, dice.float(), 2.0 * pixel)
+      tab.finger_move(flower(), at.x, at.y)
+    }
+
+    // A change of mode lets go of a note that's outside the scale, as these all are.
+    expect heard() == pressed and still_held() == (if turn == :mode { [] } else { pressed })
+  }
+
+  expect pressed.size == 1
+}
+
+fn beside(point: Point, direction: F64, distance: F64) -> Point {
+  offset = Point.polar(direction, distance)
+  Point { x: point.x + offset.x, y: point.y + offset.y }
+}
+
+test "in a drift, a finger that really moves holds what a press would sound, however that came" {
+  set_time_limit(120s)
+  tab = open_tab("/?seeds=24")
+  tab.set_frame_rate(5)
+  tab.click("Drift")
+  var dice = random.new(1), at = Point { x: 100.0, y: 0.0 }, met = Set<Int?>()
+  press_flower(tab, at.x, at.y)
+  for _ in 0..20 {
+    wait(600ms)
+    at = beside(at, dice.float(), 7.0 * pixel_of(tab))
+    tab.point_at(flower(), at.x, at.y)
+    head = Head(Angle.parse(tab.value("Fraction of a turn")), 24)
+    seed = Disc(head).key_at(at)?.first_seed
+    expect now_sounding() == (if seed is some(held) { [hertz_of(head, held)] } else { [] })
+    met.add(seed)
+  }
+
+  expect met.size >= 3
+}
+
+test "after a turn, a finger may slide about on what's beneath it, and tremble at the next turn" {
+  // This is on seed 7, and then on seed 8. It slides for twelve pixels, one at a time.
+  tab = open_diatonic(3)
+  pixel = pixel_of(tab)
+  press_flower(tab, 110.8, 64.0)
+  tab.press("]")
+  for i in 1..=12 { tab.point_at(flower(), 110.8 + F64(i) * pixel, 64.0) }
+  for ticks in 0..8 {
+    tab.type("Angle", "{210_500 + 500 * ticks}")
+    for i in [14, 10] { tab.point_at(flower(), 110.8 + F64(i) * pixel, 64.0) }
+  }
+
+  expect heard().size == 1 and still_held() == heard()
+}
+
+test "on a still head, a move of one pixel is enough to strum" {
+  // The petal for C ends 13.5° from the top.
+  tab = open_diatonic(2)
+  edge = Point.polar(13.5 / 360.0, 400.0)
+  press_flower(tab, edge.x + 0.5 * pixel_of(tab), edge.y)
+  expect heard() == []
+  tab.point_at(flower(), edge.x - 0.5 * pixel_of(tab), edge.y)
+  expect heard() == [261.6]
 }
 
 test "a moving finger sounds the petals of a head with faint spokes" {

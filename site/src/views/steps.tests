@@ -1,15 +1,10 @@
 import test_tabs { BrowserTab, css, open_tab, role, wait }
 import ../listening {
-  Silent, heard, large_field, now_sounding, open_diatonic, small_field, steps, typed,
+  Silent, enter, heard, large_field, now_sounding, open_diatonic, small_field, steps, typed,
 }
 import ../sound/speaker { Speaker }
 
 with test_tabs, Speaker = Silent {}
-
-fn enter(tab: BrowserTab, field: Str, text: Str) {
-  tab.type(field, text)
-  tab.press("enter")
-}
 
 fn angle(tab: BrowserTab) -> Text { tab.value("Fraction of a turn") }
 
