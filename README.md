@@ -23,6 +23,8 @@ Seeds of one pitch are joined by a spoke. A press on a seed sounds that seed's k
 
 Where the spokes are faint, a moving finger starts a note only on a seed, as it's drawn, or on a petal. It keeps the key that it's holding while it stays on that key's seeds, on its spoke, which is wider while it's lit, or on the ground that a press would sound it from. Another key's seed takes over even where it lies on that spoke. With bold spokes or none, a moving finger sounds whatever a press would. In any head, a petal sounds from its whole wedge of the ring, including beside its tip.
 
+A finger or the mouse keeps its note, or its silence, when the head turns under it, whether by a change of angle or of mode. Then, and all through a drift, **it counts as still until it's more than six pixels from where it was,** whatever passes beneath. Small moves add up, so a slow stroke still strums, six pixels at a time. In a drift, each such move sounds what's under the finger. After any other turn, it keeps its note until it also moves onto something other than what the turn brought beneath it. From then on, as on any still head, the least move counts.
+
 Each row of typing keys climbs the scale from left to right. If the scale has at most ten notes, each row starts an octave above the one below, and otherwise it goes on from where that one ends. The A key can be moved a row at a time, from an octave below middle C to two above it, and goes back when the scale's size changes. A key that would be four octaves or more above middle C is blank.
 
 ↑ and ↓ move the typing keys wherever the focus is, except in a text field and the help. A slider that you've clicked or tabbed to keeps ← and →, even with Shift, and Home and End. Once Enter has accepted a typed angle or step, all the keys work as on a fresh page, where ← and → nudge it by 0.01°.
@@ -41,7 +43,7 @@ The typing keys, the ruler and the Scale button go up from home. The first Shift
 
 The mode that you picked is kept as the angle, the seeds and the scale change. While the scale has too few notes for it, the scale's last mode stands in. With no scale, seed 1 is home and the mode can't be changed. Piano and Mavila pick mode 2, and the other four angles pick mode 1. The address has the picked mode, as `&mode=2`, and leaves out mode 1. One that isn't a whole number from 1 to 400 is 1.
 
-Held notes bend with their seeds as the angle turns, so home stays still. When you step or go straight to another mode, a held note of the scale keeps its place, counted up from home, and its octave, and glides to its new pitch without sounding again. Any other is let go. If home moves for any other reason, they're all let go. A finger that the head has turned under keeps its note, or its silence, until it moves onto something other than what's now beneath it. The readout follows a note that glides, and otherwise stays with its seed.
+Held notes bend with their seeds as the angle turns, so home stays still. When you step or go straight to another mode, a held note of the scale keeps its place, counted up from home, and its octave, and glides to its new pitch without sounding again. Any other is let go. If home moves for any other reason, they're all let go. The readout follows a note that glides, and otherwise stays with its seed.
 
 ## Typing a step
 
@@ -91,7 +93,7 @@ Playing:
 - **Every typing key has the note that's described above, and is blank only where that says.** A row skips no note of the scale, and every note can be brought onto the row that begins with A. After any move that's allowed, A plays, and no key is more than two octaves below middle C (`layout.stet`). Which key of your keyboard is which, and exactly how far they may move, are only tested.
 - **A press on a seed finds the key of that seed's pitch,** whatever spokes run under it. Where seeds overlap, the nearest center wins, even if that seed is drawn underneath, and an exact tie is left open. Unless the spokes are bold, a press on the head finds a key other than the nearest seed's only on that key's spoke (`disc.stet`).
 - **Among faint spokes, a moving finger starts no note but that of a seed or a petal that it's on.** In any head, a finger that comes onto a seed from off its key is then holding its pitch, and again the nearest center wins (`stroke.stet`). After Escape, a finger that slides along a bold spoke hasn't left its key, and stays silent.
-  - Both rules about a moving finger cover one small step of a stroke. Dividing a stroke into steps, when a held key is kept, and the pause after the head turns under a finger, are only tested.
+  - Both rules about a moving finger cover one small step of a stroke. Dividing a stroke into steps, when a held key is kept, and all that happens when the head turns under a finger, are only tested.
   - For presses and strokes alike, the geometry is only tested: where the seeds, spokes and petals are, how far a finger is from each, and which heads have bold spokes.
 - **A note's piano name and cents add up to its pitch,** to within half a cent, and it's never more than 50 cents from that name (`note.stet`). The twelve names, and writing the label, are only tested.
 

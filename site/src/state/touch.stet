@@ -3,11 +3,16 @@ import ../rules/dial { Twist }
 import ../rules/note { Note }
 import ../rules/point { Point }
 import ../rules/stroke { Spot }
+import ./drift
 import ./playing
 import ./tuning
 
-// Where a gesture begins decides which kind it is. A strum rests when the head turns under it.
-type Gesture = strum(Spot) | rest(Spot) | twist(Twist)
+// A finger that stays within two pixels of one spot, across and down, never goes this far.
+const tremor_pixels = 6.0
+
+// Where a gesture begins decides which kind it is. A strum rests when the head turns under it. Once
+// it really moves, it slides until it leaves what the turn brought beneath it, and then strums.
+type Gesture = strum(Spot) | rest(Spot) | slide(Spot) | twist(Twist)
 
 var gestures = Map<Int, Gesture>()
 
@@ -21,18 +26,23 @@ pub fn press(pointer: Int, at: Point) {
   }
 }
 
-pub fn move(pointer: Int, to: Point) {
+// `pixel` is how long a pixel of the screen is in the flower's picture.
+pub fn move(pointer: Int, to: Point, pixel: F64) {
   gesture = @gestures.get(pointer) else return
+
+  // The gesture keeps its old spot, so that the small moves of a slow stroke add up.
+  if steadied_at(gesture) is some(at) and at.distance_to(to) <= tremor_pixels * pixel { return }
+
   @gestures[pointer] = match gesture {
     :strum(from) => {
       spots = stroke.spots_along(tuning.disc, tuning.scale, from, to)
       :strum(play_through(pointer, from, spots))
     }
-    :rest(from) => {
+    :rest(from) | :slide(from) => {
       spots = stroke.spots_along(tuning.disc, tuning.scale, from, to)
       match spots.find_where(spot => not spot.is_like(from)) {
         some(left) => :strum(play_through(pointer, from, spots[left..]))
-        none => :rest(spots.last() else from)
+        none => :slide(spots.last() else from)
       }
     }
     :twist(twist) => :twist(turn(twist, to))
@@ -48,12 +58,22 @@ pub fn lift_all() {
   for pointer in @gestures.keys() { lift(pointer) }
 }
 
-// No finger is quite still, and its next tremor would sound whichever key had come beneath it.
-task rest_when_home_moves {
-  restart on tuning.home
+// No finger is quite still, and its next tremor would sound whichever key had come beneath it. So
+// while the head has turned under a finger, or is drifting, that counts as being where it last was.
+fn steadied_at(gesture: Gesture) -> Point? {
+  match gesture {
+    :rest(spot) => spot.at
+    :strum(spot) | :slide(spot) if drift.is_on => spot.at
+    else => none
+  }
+}
+
+// A rest on each frame of a drift would have a moving finger skip the keys that drift to meet it.
+task rest_when_head_turns {
+  restart on drift.still_angle, tuning.home
 
   for _, edit gesture in @gestures {
-    if gesture is :strum(spot) | :rest(spot) {
+    if gesture is :strum(spot) | :rest(spot) | :slide(spot) {
       gesture = :rest(stroke.spot_at(tuning.disc, tuning.scale, spot.at))
     }
   }

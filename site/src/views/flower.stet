@@ -19,7 +19,7 @@ pub view Flower() {
     role="img"
     aria-label="A sunflower with {tuning.seed_count.with_noun("seed", "seeds")}"
     on.pointerdown={if event.button == 0 { touch.press(event.id, point_of(event)) }}
-    on.pointermove={touch.move(event.id, point_of(event))}
+    on.pointermove={touch.move(event.id, point_of(event), size / event.width)}
     on.contextmenu.prevent={}
   >
     <Ring/>
