@@ -1,6 +1,8 @@
-import test_tabs { css, open_tab, role }
+import test_tabs { css, open_tab, role, wait }
+import ../listening { Silent, now_sounding, open_diatonic }
+import ../sound/speaker { Speaker }
 
-with test_tabs
+with test_tabs, Speaker = Silent {}
 
 test "the slider and its buttons turn the angle" {
   tab = open_tab("/")
@@ -77,6 +79,22 @@ test "Escape abandons what was typed" {
   tab.press("escape")
   tab.press("tab")
   expect tab.value("Fraction of a turn") == "377/987"
+}
+
+test "a key that's holding a note doesn't repeat into the angle, but does once it's pressed there" {
+  tab = open_diatonic(2)
+  tab.key_down("2")
+  tab.press_in("Fraction of a turn", "end")
+  for _ in 0..2 { tab.key_repeat("2") }
+  tab.click(css("h1"))
+  wait(1s)
+  expect tab.value("Fraction of a turn") == "7/12" and now_sounding() == [1174.7]
+  expect tab.address() == "/?angle=7/12&seeds=24&scale=7&mode=2"
+  tab.key_up("2")
+  tab.press_in("Fraction of a turn", "end")
+  tab.key_down("2")
+  tab.key_repeat("2")
+  expect tab.value("Fraction of a turn") == "7/1222"
 }
 
 test "a preset sets its angle and scale, and its story goes when the angle moves on" {
