@@ -1,5 +1,5 @@
 import test_tabs { css, open_tab, wait }
-import ../listening { Silent, heard, open_diatonic, typed }
+import ../listening { Silent, heard, open_diatonic, still_held, typed }
 import ../sound/speaker { Speaker }
 
 with test_tabs, Speaker = Silent {}
@@ -60,4 +60,25 @@ test "changing the mode stops neither a drift nor the scale that's playing" {
   wait(600ms)
   for button in ["Drift", "Scale"] { expect tab.attribute(button, "aria-pressed") == "true" }
   expect heard().size == 3 and tab.has_text(css("#readout strong"), "E♭")
+}
+
+// Tab finds the fields, so this covers any that's added later.
+test "no key that's holding a note types into any field, and each goes on sounding" {
+  set_time_limit(120s)
+  tab = open_diatonic(2)
+  keys = each(layouts.rows).lower_ascii().chars.map(letter => "{letter}")
+  for key in keys { tab.key_down(key) }
+  field = css(`input:not([type="range"]):focus`)
+  var fields_met = 0
+  for _ in 0..tab.count(css(`:is(button, input):not([tabindex="-1"])`)) {
+    tab.press("tab")
+    if tab.count(field) == 0 { continue }
+    figure = tab.value(field)
+    for key in keys { tab.key_repeat(key) }
+    expect tab.value(field) == figure
+    fields_met += 1
+  }
+
+  expect fields_met == tab.count(css(`input:not([type="range"])`))
+  expect still_held().size == 10 and still_held() == heard()
 }
