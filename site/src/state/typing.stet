@@ -33,6 +33,9 @@ table mode_steps(code: Str) -> Int? {
 pub fn press(event: KeyEvent) {
   // A Mac doesn't report keys that come up while Command is down.
   if event.meta { playing.let_go_of_all() }
+
+  // The keys of a chord that's still held shouldn't type into a field.
+  if event.repeat and playing.note_of(:typing(event.code)) is not none { event.prevent_default() }
   if event.in_text_field or event.ctrl or event.alt or event.meta { return }
   if mode_steps(event.code) is some(steps) {
     event.prevent_default()
@@ -45,8 +48,3 @@ pub fn press(event: KeyEvent) {
 }
 
 pub fn release(event: KeyEvent) { playing.let_go(:typing(event.code)) }
-
-// A field calls this, so that the keys of a chord that's still held don't type into it.
-pub fn drop_held_repeats(event: KeyEvent) {
-  if event.repeat and playing.note_of(:typing(event.code)) is not none { event.prevent_default() }
-}

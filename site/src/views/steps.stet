@@ -4,7 +4,6 @@ import ../rules/scale { Scale, Step }
 import ../rules/step_size { Refusal }
 import ../state/drift
 import ../state/tuning
-import ../state/typing
 
 // What's been typed in one of the fields. A field that has none shows its figure.
 data Draft { step: Step, text: Text, refusal: Refusal? = none }
@@ -72,7 +71,6 @@ view SizeField(step: Step, count: Int, figure: Str, edit draft: Draft?) {
       on.focus={drift.stop()}
       on.input={@draft = Draft { step, text: value, refusal: @own?.refusal }}
       on.blur={apply()}
-      on.keydown={typing.drop_held_repeats(event)}
       on.keydown.escape={@draft = none}
     />
     "¢"
