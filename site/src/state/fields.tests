@@ -1,21 +1,32 @@
 import test_tabs { BrowserTab, css, role }
-import ../listening { Silent, flower, heard, large_field, now_sounding, open_diatonic }
-import ../rules/angle { Angle }
-import ../rules/disc { Disc }
-import ../rules/head { Head }
+import ../listening {
+  Silent, enter, flower, heard, large_field, now_sounding, open_diatonic, small_field,
+}
 import ../sound/speaker { Speaker }
 
 with test_tabs, Speaker = Silent {}
 
 const angle_field = "Fraction of a turn"
 
-fn touch_seed_four(tab: BrowserTab) {
-  place = Disc(Head(Angle(7, 12), 24).turned_to(1)).places[3]
-  tab.finger_down(flower(), place.x, place.y)
+type Target = seed_four | key_s | ring
+
+// The finger goes to where its target is drawn now, and stays down.
+fn touch(tab: BrowserTab, target: Target) {
+  match target {
+    :seed_four => {
+      seed = css(":nth-child(4 of .seed)")
+      tab.finger_down(flower(), coordinate(tab, seed, "cx"), coordinate(tab, seed, "cy"))
+    }
+    :key_s => tab.finger_down(css(".caps:nth-child(3) > :nth-child(2)"), 9.0, 9.0)
+    :ring => {
+      tab.finger_down(flower(), 0.0, -468.0)
+      tab.finger_move(flower(), 100.0, -457.0)
+    }
+  }
 }
 
-fn touch_s(tab: BrowserTab) {
-  tab.finger_down(css(".caps:nth-child(3) > :nth-child(2)"), 9.0, 9.0)
+fn coordinate(tab: BrowserTab, target: Str, name: Str) -> F64 {
+  tab.attribute(target, name)?.to_float() else panic("a seed has a center")
 }
 
 test "a finger leaves the field that's being edited, and plays what was typed unless it's refused" {
@@ -28,8 +39,51 @@ test "a finger leaves the field that's being edited, and plays what was typed un
 
   tab = open_diatonic(2)
   tab.type(field, text)
-  if each(true, false) { touch_seed_four(tab) } else { touch_s(tab) }
+  touch(tab, each(Target.seed_four, Target.key_s))
   expect heard() == [hertz] and now_sounding() == [hertz]
   expect tab.value(angle_field) == angle and not tab.is_focused(field)
   expect tab.count(role(:alert)) == advice_count
+}
+
+// These angles take seed 4 far away, move home, shrink the scale, and leave no scale at all.
+test "whatever was typed, a finger does just what it would have after Enter" {
+  set_time_limit(120s)
+  (field, text) = each(
+    (small_field, "10"),
+    (small_field, "abc"),
+    (angle_field, "2/5"),
+    (angle_field, "1/2"),
+    (angle_field, "7/"),
+  )
+
+  (tab, target) = (open_diatonic(7), each(Target.all))
+  after_enter = outcome(tab, field, text, target, is_entered: true)
+  expect outcome(tab, field, text, target, is_entered: false) == after_enter
+}
+
+// The tones that start, what's then sounding, and what the page shows.
+data Outcome { started: List<F64>, sounding: List<F64>, shown: List<Text> }
+
+fn outcome(tab: BrowserTab, field: Str, text: Str, target: Target, is_entered: Bool) -> Outcome {
+  // The typing keys start a row up, so that they go back if the scale's size changes.
+  enter(tab, angle_field, "7/12")
+  for key in ["down", "down", "up", "up"] { tab.press(key) }
+  before = heard().size
+  tab.type(field, text)
+  if is_entered {
+    tab.press("enter")
+    tab.click(css("h1"))
+  }
+
+  touch(tab, target)
+  expect not tab.is_focused(field)
+  found = Outcome {
+    started: heard()[before..],
+    sounding: now_sounding(),
+    shown: tab.texts(css(`#degrees, #mode-number, [role="alert"]`)),
+  }
+
+  tab.finger_up()
+  expect now_sounding() == []
+  found
 }
