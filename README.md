@@ -29,6 +29,8 @@ Each row of typing keys climbs the scale from left to right. If the scale has at
 
 ↑ and ↓ move the typing keys wherever the focus is, except in a text field and the help. A slider that you've clicked or tabbed to keeps ← and →, even with Shift, and Home and End. Once Enter has accepted a typed angle or step, all the keys work as on a fresh page, where ← and → nudge it by 0.01°.
 
+A key that's still holding a note doesn't repeat into any field. A finger that lands on the flower, its ring or a typing key leaves a field at once, as the mouse does, so that its text is accepted or refused. The finger then plays the key that it landed on, in the new tuning, or turns the ring.
+
 Escape, even in the help, or hiding the tab, stops everything. Within a quarter of a second, and with no click, the held notes, the drone, the tones that were ringing and the echo are gone for good. The next note sounds at once and in full, with its own echo, and coming back to the tab starts nothing. Lifting a finger or a key lets its tone ring out. If the page only loses the focus and stays in view, it lets go of the notes that you're holding in the same way, and the drone, the drift and a scale or spiral that it's playing carry on.
 
 No tone that's sounding ends with a click. The page's very first note swells in over a tenth of a second. So can a note that follows Escape, another note and Escape again, if all four come within a fifth of a second.
@@ -57,7 +59,7 @@ A size that can't keep the scale is refused, with advice:
 - **It's so near a limit that the nearest angle is the limit itself.** With one large and three small, a small step of 0.001¢ would be rounded to nothing.
 - **The scale has two steps only at this exact angle,** as 8 to 11 notes have at 7/12. Any turn would split its small steps into two sizes, so it takes no size that would move the angle.
 
-The fields behave as the angle's does. Going into one stops a drift, and no key plays while it has the focus. A key that's still holding a note doesn't repeat into it. Enter or leaving accepts the text, and Escape puts the figure back. A figure that hasn't been edited changes nothing, but one that's typed again counts, since what's shown is rounded. Refused text changes nothing that you hear or share. It stays, with its advice over the ruler's piano, until you press Escape, edit the other step, or change the angle or the scale.
+The fields behave as the angle's does. Going into one stops a drift, and no key plays while it has the focus. Enter or leaving accepts the text, and Escape puts the figure back. A figure that hasn't been edited changes nothing, but one that's typed again counts, since what's shown is rounded. Refused text changes nothing that you hear or share. It stays, with its advice over the ruler's piano, until you press Escape, edit the other step, or change the angle or the scale.
 
 ## The rules
 

@@ -1,11 +1,14 @@
-// What each finger, or the mouse, is doing on the flower.
+// What each finger, or the mouse, is doing on the flower and the typing keys.
 import ../rules/dial { Twist }
+import ../rules/layout { Place }
 import ../rules/note { Note }
 import ../rules/point { Point }
 import ../rules/stroke { Spot }
 import ./drift
+import ./fields
 import ./playing
 import ./tuning
+import ./typing
 
 // A finger that stays within two pixels of one spot, across and down, never goes this far.
 const tremor_pixels = 6.0
@@ -16,14 +19,27 @@ type Gesture = strum(Spot) | rest(Spot) | slide(Spot) | twist(Twist)
 
 var gestures = Map<Int, Gesture>()
 
-pub fn press(pointer: Int, at: Point) {
+// A press goes by the flower that the player saw, though leaving a field may then turn it.
+pub action press(pointer: Int, at: Point) {
+  overlap if running
+
   if dial.is_on_dial(at) {
     @gestures[pointer] = :twist(Twist { direction: at.direction() })
+    await fields.leave()
   } else {
     spot = stroke.spot_at(tuning.disc, tuning.scale, at)
     @gestures[pointer] = :strum(spot)
+    await fields.leave()
     play(pointer, spot.pressed)
   }
+}
+
+// Leaving a field may give the key another note, or none.
+pub action press_key(pointer: Int, place: Place) {
+  overlap if running
+
+  await fields.leave()
+  if typing.note_at(place) is some(note) { playing.hold(:pointer(pointer), note) }
 }
 
 // `pixel` is how long a pixel of the screen is in the flower's picture.

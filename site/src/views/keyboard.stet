@@ -2,6 +2,7 @@
 import icons { Icon }
 import ../rules/layout { Place }
 import ../state/playing
+import ../state/touch
 import ../state/tuning
 import ../state/typing
 
@@ -50,7 +51,7 @@ view Cap(place: Place) {
       class.down={playing.is_held(note)}
       tabindex="-1"
       aria-label="Key {place.legend()}: {piano_key.label()}"
-      on.pointerdown={if event.button == 0 { playing.hold(:pointer(event.id), note) }}
+      on.pointerdown={if event.button == 0 { touch.press_key(event.id, place) }}
       on.click={if event.click_count == 0 { playing.tap(note) }}
       on.contextmenu.prevent={}
     >
