@@ -1,6 +1,6 @@
 import test_tabs { BrowserTab, css, role }
 import ../listening {
-  Silent, enter, flower, heard, large_field, now_sounding, open_diatonic, small_field,
+  Silent, enter, flower, heard, large_field, now_sounding, open_diatonic, small_field, typed,
 }
 import ../sound/speaker { Speaker }
 
@@ -86,4 +86,17 @@ fn outcome(tab: BrowserTab, field: Str, text: Str, target: Target, is_entered: B
   tab.finger_up()
   expect now_sounding() == []
   found
+}
+
+test "one Escape puts back the figures in fields that have been left, even if it closes the help" {
+  tab = open_diatonic(2)
+  tab.type(large_field, "300")
+  tab.type(angle_field, "abc")
+  tab.click(css("h1"))
+  expect tab.count(role(:alert)) == 2
+  if each(false, true) { tab.click("How it works") }
+  tab.press("escape")
+  expect tab.count(role(:dialog)) == 0 and tab.count(role(:alert)) == 0
+  expect tab.value(large_field) == "200.0" and tab.value(angle_field) == "7/12"
+  expect typed(tab, "s") == [293.7]
 }
