@@ -100,3 +100,28 @@ test "one Escape puts back the figures in fields that have been left, even if it
   expect tab.value(large_field) == "200.0" and tab.value(angle_field) == "7/12"
   expect typed(tab, "s") == [293.7]
 }
+
+// Tab finds the controls, so this covers any that's added later.
+test "whichever control has the focus, Escape leaves every field with its figure and no advice" {
+  set_time_limit(120s)
+  tab = open_diatonic(2)
+  step_field = each(large_field, small_field)
+  for tabs in 0..tab.count(css(`:is(button, input):not([tabindex="-1"])`)) {
+    for field in [step_field, angle_field] { tab.type(field, "x") }
+    tab.focus("Harp")
+    for _ in 0..tabs { tab.press("tab") }
+    expect tab.count(role(:alert)) == 2
+    tab.press("escape")
+    expect [angle_field, large_field, small_field].map(field => tab.value(field))
+      == ["7/12", "200.0", "100.0"]
+    expect tab.count(css(`[role="alert"], [aria-invalid="true"]`)) == 0
+  }
+}
+
+test "hiding the tab isn't Escape, and keeps refused text" {
+  tab = open_diatonic(2)
+  enter(tab, large_field, "300")
+  tab.hide()
+  tab.show()
+  expect tab.value(large_field) == "300" and tab.count(role(:alert)) == 1
+}
