@@ -31,6 +31,8 @@ Each row of typing keys climbs the scale from left to right. If the scale has at
 
 A key that's still holding a note doesn't repeat into any field. A finger that lands on the flower, its ring or a typing key leaves a field at once, as the mouse does, so that its text is accepted or refused. The finger then plays the key that it landed on, in the new tuning, or turns the ring.
 
+Wherever the focus is, Escape puts back the figures in all three fields, and removes their advice.
+
 Escape, even in the help, or hiding the tab, stops everything. Within a quarter of a second, and with no click, the held notes, the drone, the tones that were ringing and the echo are gone for good. The next note sounds at once and in full, with its own echo, and coming back to the tab starts nothing. Lifting a finger or a key lets its tone ring out. If the page only loses the focus and stays in view, it lets go of the notes that you're holding in the same way, and the drone, the drift and a scale or spiral that it's playing carry on.
 
 No tone that's sounding ends with a click. The page's very first note swells in over a tenth of a second. So can a note that follows Escape, another note and Escape again, if all four come within a fifth of a second.

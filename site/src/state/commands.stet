@@ -5,11 +5,12 @@ import ../rules/note { Note }
 import ../sound/speaker { Speaker }
 import ./autoplay
 import ./drift
+import ./fields
 import ./playing
 import ./tuning
 import ./typing
 
-pub type Action = narrow | widen | lower | higher | key_below | key_above | hush
+pub type Action = narrow | widen | lower | higher | key_below | key_above | escape
 
 pub live all: List<Command<Action>> = [
   Command { id: :narrow, label: "Narrow the angle", keys: "left" },
@@ -18,7 +19,7 @@ pub live all: List<Command<Action>> = [
   Command { id: :higher, label: "Move the typing keys higher", keys: "up" },
   Command { id: :key_below, label: "Play the next seed counterclockwise", keys: "shift+left" },
   Command { id: :key_above, label: "Play the next seed clockwise", keys: "shift+right" },
-  Command { id: :hush, label: "Stop everything", keys: "escape" },
+  Command { id: :escape, label: "Stop everything", keys: "escape" },
 ]
 
 var listener = shortcuts.Listener()
@@ -31,7 +32,7 @@ pub fn press(event: KeyEvent) {
     :higher => typing.shift_by(1)
     :key_below => play_next(pitch => tuning.head.key_below(pitch))
     :key_above => play_next(pitch => tuning.head.key_above(pitch))
-    :hush => hush()
+    :escape => escape()
   }
 }
 
@@ -49,6 +50,11 @@ pub fn share_arrows(event: KeyEvent) {
     "ArrowUp" | "ArrowDown" => event.prevent_default()
     else => {}
   }
+}
+
+pub fn escape() {
+  hush()
+  fields.reset()
 }
 
 pub fn hush() {

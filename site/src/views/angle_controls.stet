@@ -5,6 +5,7 @@ import ../rules/note { cents }
 import ../rules/preset { Preset, story }
 import ../state/commands
 import ../state/drift
+import ../state/fields
 import ../state/tuning
 
 const slider_step = 100
@@ -92,7 +93,7 @@ view FractionField() {
   }
 
   task follow_angle {
-    restart on tuning.angle
+    restart on tuning.angle, fields.reset_count
 
     show_angle()
   }
@@ -105,7 +106,6 @@ view FractionField() {
       value={edit @draft}
       on.focus={drift.stop()}
       on.change={apply()}
-      on.keydown.escape={show_angle()}
     />
     <span>"of a turn"</span>
   </form>

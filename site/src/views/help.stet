@@ -21,7 +21,7 @@ pub view Help() {
     <dialog.Dialog
       class="help"
       aria-label="How it works"
-      on.keydown.escape={commands.hush()}
+      on.keydown.escape={commands.escape()}
       on.close={@is_open = false}
     >
       <header class="row">

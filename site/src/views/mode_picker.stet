@@ -13,7 +13,7 @@ pub view ModePicker(scale: Scale) {
   <div class="modes" role="group" aria-label="Mode">
     <StepButton label="Previous mode" steps={-1}/>
     // The page doesn't hear the Escape that closes a popover.
-    <menus.Popover id="mode" class="choice" popup_label="Modes" on.keydown.escape={commands.hush()}>
+    <menus.Popover id="mode" class="choice" popup_label="Modes" on.keydown.escape={commands.escape()}>
       view label() {
         <span class="words">
           <span id="mode-number">"Mode {tuning.mode} of {scale.size()}"</span>
@@ -25,7 +25,7 @@ pub view ModePicker(scale: Scale) {
         class="options"
         class.named={@name is not none}
         tabindex="-1"
-        on.keydown.escape={commands.hush()}
+        on.keydown.escape={commands.escape()}
       >
         for mode in 1..=scale.size() {
           <Option

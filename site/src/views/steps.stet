@@ -3,6 +3,7 @@ import ../rules/note { cents }
 import ../rules/scale { Scale, Step }
 import ../rules/step_size { Refusal }
 import ../state/drift
+import ../state/fields
 import ../state/tuning
 
 // What's been typed in one of the fields. A field that has none shows its figure.
@@ -21,8 +22,8 @@ pub view Steps(scale: Scale) {
 
   var draft: Draft? = none
 
-  task follow_scale {
-    restart on tuning.angle, tuning.scale_size
+  task show_figures {
+    restart on tuning.angle, tuning.scale_size, fields.reset_count
 
     @draft = none
   }
@@ -71,7 +72,6 @@ view SizeField(step: Step, count: Int, figure: Str, edit draft: Draft?) {
       on.focus={drift.stop()}
       on.input={@draft = Draft { step, text: value, refusal: @own?.refusal }}
       on.blur={apply()}
-      on.keydown.escape={@draft = none}
     />
     "¢"
   </form>
