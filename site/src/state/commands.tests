@@ -194,6 +194,23 @@ test "Escape also lets go of a key that's stuck down" {
 // The count on this button changes as the angle drifts.
 fn rising_spirals() -> Text { css("button", showing: "rising spiral") }
 
+test "one Escape closes the message about a link, and stops the drone, a spiral and the drift" {
+  tab = open_diatonic(2)
+  tab.set_frame_rate(5)
+  for button in ["Drone", "7 rising spirals", "Drift", "Copy link"] { tab.click(button) }
+  for _ in 0..10 {
+    if not tab.is_focused("Dismiss") { tab.press("shift+tab") }
+  }
+
+  wait(500ms)
+  expect tab.is_focused("Dismiss") and still_held().size == 2
+  tab.press("escape")
+  expect still_held() == [] and Speaker.silence.calls.size == 1
+  (tones, degrees) = (heard(), tab.texts(css("#degrees")))
+  wait(1s)
+  expect tab.count("Dismiss") == 0 and heard() == tones and tab.texts(css("#degrees")) == degrees
+}
+
 test "hiding the tab stops the drone, a spiral and the drift, and showing it starts none of them" {
   tab = open_tab("/")
   tab.set_frame_rate(5)
