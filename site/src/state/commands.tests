@@ -211,6 +211,29 @@ test "one Escape closes the message about a link, and stops the drone, a spiral 
   expect tab.count("Dismiss") == 0 and heard() == tones and tab.texts(css("#degrees")) == degrees
 }
 
+// Each of these keeps Escape for itself. Shift+Tab goes on from it to every control in reach.
+test "with a message, the help or the list of modes open, one Escape anywhere does all its work" {
+  set_time_limit(120s)
+  tab = open_tab("/?angle=7/12&seeds=8&scale=3")
+  opener = each(Text("Copy link"), Text("How it works"), css("#mode"))
+  var was_on_message = false
+  for tabs in 0..tab.count(css(`:is(button, input):not([tabindex="-1"])`)) {
+    tab.type(large_field, "x")
+    for button in [Text("Drone"), Text("Copy link"), opener] { tab.click(button) }
+    for _ in 0..tabs { tab.press("shift+tab") }
+    was_on_message = was_on_message or tab.count(css(`[aria-label="Dismiss"]:focus`)) == 1
+    expect still_held() == [130.8] and tab.value(large_field) == "x"
+    tab.press("escape")
+    expect still_held() == [] and tab.value(large_field) == "500.0"
+
+    // If that closed the message, the help is still open.
+    tab.press("escape")
+    wait(10s)
+  }
+
+  expect was_on_message
+}
+
 test "hiding the tab stops the drone, a spiral and the drift, and showing it starts none of them" {
   tab = open_tab("/")
   tab.set_frame_rate(5)
