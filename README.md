@@ -31,9 +31,9 @@ Each row of typing keys climbs the scale from left to right. If the scale has at
 
 A key that's still holding a note doesn't repeat into any field. A finger that lands on the flower, its ring or a typing key leaves a field at once, as the mouse does, so that its text is accepted or refused. The finger then plays the key that it landed on, in the new tuning, or turns the ring.
 
-Wherever the focus is, Escape puts back the figures in all three fields, and removes their advice.
+One Escape does all of its work wherever the focus is, even as it closes the help, the list of modes or a message. It puts back the figures in all three fields, and removes their advice.
 
-Escape, even in the help, or hiding the tab, stops everything. Within a quarter of a second, and with no click, the held notes, the drone, the tones that were ringing and the echo are gone for good. The next note sounds at once and in full, with its own echo, and coming back to the tab starts nothing. Lifting a finger or a key lets its tone ring out. If the page only loses the focus and stays in view, it lets go of the notes that you're holding in the same way, and the drone, the drift and a scale or spiral that it's playing carry on.
+Escape, or hiding the tab, stops everything. Within a quarter of a second, and with no click, the held notes, the drone, the tones that were ringing and the echo are gone for good. The next note sounds at once and in full, with its own echo, and coming back to the tab starts nothing. Lifting a finger or a key lets its tone ring out. If the page only loses the focus and stays in view, it lets go of the notes that you're holding in the same way, and the drone, the drift and a scale or spiral that it's playing carry on.
 
 No tone that's sounding ends with a click. The page's very first note swells in over a tenth of a second. So can a note that follows Escape, another note and Escape again, if all four come within a fifth of a second.
 
@@ -143,4 +143,4 @@ It's written in Stet, whose pages are experimental. This one has only been tried
 
 In site/src, rules/ has the arithmetic and geometry, with no vars or views. state/ has what the player has set and is playing, views/ draws it, and sound/ is the synthesizer, behind a port that the page tests listen to. The scripts in test/ are JavaScript, since a page test can neither hear Web Audio nor take the focus from the page.
 
-The page uses Stet's look, icons, dialog, popover, toasts and shortcuts. The note keys, and [ and ], don't go through shortcuts, which matches characters and hears only a press, since they go by position and a note needs its release. The modes are buttons in a popover, since a select or a combobox would keep the typing keys for itself while it had the focus. The page leaves out tooltips, since a press hides one and the seeds are there to be pressed. A readout under the flower names each note instead.
+The page uses Stet's look, icons, dialog, popover, toasts and shortcuts. The note keys, and [ and ], don't go through shortcuts, which matches characters and hears only a press, since they go by position and a note needs its release. Escape is heard on the window instead, since the dialog, the popover and a toast each keep the one that closes them. The modes are buttons in a popover, since a select or a combobox would keep the typing keys for itself while it had the focus. The page leaves out tooltips, since a press hides one and the seeds are there to be pressed. A readout under the flower names each note instead.

@@ -59,6 +59,7 @@ task keep_in_address {
 view Page() {
   <div
     class="page dark"
+    on.mount={commands.listen_for_escape()}
     on.keydown={
       commands.press(event)
       typing.press(event)

@@ -1,4 +1,5 @@
 // The arrows and Escape. typing.stet has the keys that play the scale.
+import browser
 import widgets/shortcuts { Command }
 import ../rules/head { Key }
 import ../rules/note { Note }
@@ -10,7 +11,7 @@ import ./playing
 import ./tuning
 import ./typing
 
-pub type Action = narrow | widen | lower | higher | key_below | key_above | escape
+pub type Action = narrow | widen | lower | higher | key_below | key_above | hush
 
 pub live all: List<Command<Action>> = [
   Command { id: :narrow, label: "Narrow the angle", keys: "left" },
@@ -19,7 +20,7 @@ pub live all: List<Command<Action>> = [
   Command { id: :higher, label: "Move the typing keys higher", keys: "up" },
   Command { id: :key_below, label: "Play the next seed counterclockwise", keys: "shift+left" },
   Command { id: :key_above, label: "Play the next seed clockwise", keys: "shift+right" },
-  Command { id: :escape, label: "Stop everything", keys: "escape" },
+  Command { id: :hush, label: "Stop everything", keys: "escape" },
 ]
 
 var listener = shortcuts.Listener()
@@ -32,7 +33,7 @@ pub fn press(event: KeyEvent) {
     :higher => typing.shift_by(1)
     :key_below => play_next(pitch => tuning.head.key_below(pitch))
     :key_above => play_next(pitch => tuning.head.key_above(pitch))
-    :escape => escape()
+    :hush => {}  // `listen_for_escape` has already heard it.
   }
 }
 
@@ -52,7 +53,12 @@ pub fn share_arrows(event: KeyEvent) {
   }
 }
 
-pub fn escape() {
+// A dialog, a popover or a toast keeps the Escape that closes it, so this hears that first.
+pub fn listen_for_escape() { window.on_keydown(key => escape_on(key), capture: true) }
+
+fn escape_on(key: KeyboardEvent) {
+  // An input method uses Escape to drop what it's composing.
+  if key.key != "Escape" or key.is_composing { return }
   hush()
   fields.reset()
 }

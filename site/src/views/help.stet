@@ -17,13 +17,7 @@ pub view Help() {
     <Icon name={icons.info}/><span class="wide-only">"How it works"</span>
   </button>
   if @is_open {
-    // The page doesn't hear the keys that are pressed in a dialog.
-    <dialog.Dialog
-      class="help"
-      aria-label="How it works"
-      on.keydown.escape={commands.escape()}
-      on.close={@is_open = false}
-    >
+    <dialog.Dialog class="help" aria-label="How it works" on.close={@is_open = false}>
       <header class="row">
         <h2>"How it works"</h2>
         <button class="icon ghost end" aria-label="Close" on.click={@is_open = false}>

@@ -25,7 +25,7 @@
 
 #mode-name { color: var(--gold) }
 
-/* The list fills its popover, so that it hears Escape wherever that was clicked. */
+/* The list fills its popover, and scrolls right to its edges. */
 .modes :global([role="dialog"]) { padding: 0 }
 
 .options {

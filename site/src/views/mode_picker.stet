@@ -3,7 +3,6 @@ import icons { Icon }
 import widgets/menus
 import ../rules/mode { Mode, in_mode, name_of }
 import ../rules/scale { Scale }
-import ../state/commands
 import ../state/playing
 import ../state/tuning
 
@@ -12,8 +11,7 @@ pub view ModePicker(scale: Scale) {
 
   <div class="modes" role="group" aria-label="Mode">
     <StepButton label="Previous mode" steps={-1}/>
-    // The page doesn't hear the Escape that closes a popover.
-    <menus.Popover id="mode" class="choice" popup_label="Modes" on.keydown.escape={commands.escape()}>
+    <menus.Popover id="mode" class="choice" popup_label="Modes">
       view label() {
         <span class="words">
           <span id="mode-number">"Mode {tuning.mode} of {scale.size()}"</span>
@@ -21,12 +19,7 @@ pub view ModePicker(scale: Scale) {
         </span>
         <Icon name={icons.chevron_down}/>
       }
-      <div
-        class="options"
-        class.named={@name is not none}
-        tabindex="-1"
-        on.keydown.escape={commands.escape()}
-      >
+      <div class="options" class.named={@name is not none} tabindex="-1">
         for mode in 1..=scale.size() {
           <Option
             mode={mode}

@@ -162,7 +162,7 @@ test "on a small phone, no mode's name moves the buttons or the keys" {
   }
 }
 
-test "the list fills its popover, so Escape is heard wherever that was clicked" {
+test "the list fills its popover" {
   tab = open_diatonic(1)
   tab.click(css("#mode"))
   (popover, list) = (tab.bounding_box(role(:dialog)), tab.bounding_box(css(".options")))
