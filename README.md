@@ -9,7 +9,7 @@ A seed head that you can play, for anyone who's curious about the notes between 
 - **Type the size of a step** under the ruler, such as 193.2¢ for meantone's whole tone, and the page finds the angle.
 - **Copy link** shares the angle, the seed count, the scale and the mode. They also last through a reload, though how far a drift has turned is only kept when it stops or you change something.
 
-A head has 1 to 400 seeds, and a turn has at most 360,000 parts. If your scale disappears as you turn the angle or remove seeds, the nearest in size that the head has enough seeds for stands in for it, and the smaller wins a tie. The typing keys go by position, and are labeled as on a US keyboard. On a phone held sideways, the whole flower stays in view while the controls scroll beside it.
+A head has 1 to 400 seeds, and a turn has at most 360,000 parts. If your scale disappears as you turn the angle or remove seeds, the nearest in size that the head has enough seeds for stands in for it, and the smaller wins a tie. The typing keys go by position, and are labeled as on a US keyboard. On a phone held sideways, the whole flower stays in view while the controls scroll beside it. In a high-contrast theme, the ruler's steps don't show, and held typing keys don't light.
 
 A typed angle, or one in the page's address, has one of three forms:
 
@@ -47,7 +47,7 @@ The typing keys, the ruler and the Scale button go up from home. The first Shift
 
 The mode that you picked is kept as the angle, the seeds and the scale change. While the scale has too few notes for it, the scale's last mode stands in. With no scale, seed 1 is home and the mode can't be changed. Piano and Mavila pick mode 2, and the other four angles pick mode 1. The address has the picked mode, as `&mode=2`, and leaves out mode 1. One that isn't a whole number from 1 to 400 is 1.
 
-Held notes bend with their seeds as the angle turns, so home stays still. When you step or go straight to another mode, a held note of the scale keeps its place, counted up from home, and its octave, and glides to its new pitch without sounding again. Any other is let go. If home moves for any other reason, they're all let go. The readout follows a note that glides, and otherwise stays with its seed.
+Held notes bend with their seeds as the angle turns, so home stays still. Since direction is pitch, a held note jumps an octave when its seed passes home. When you step or go straight to another mode, a held note of the scale keeps its place, counted up from home, and its octave, and glides to its new pitch without sounding again. Any other is let go. If home moves for any other reason, they're all let go. The readout follows a note that glides, and otherwise stays with its seed.
 
 ## Typing a step
 
@@ -120,6 +120,7 @@ These are also **only tested**:
 - that the page fits 1366×768, and that the mode's controls and the steps' fields fit a phone;
 - that a head never has more than three sizes of gap;
 - that ↑ and ↓ never change the angle or the seed count;
+- that a held key types nothing, that a finger leaves a field before it plays, and that Escape clears the fields;
 - that notes stop when a gesture is interrupted.
 
 Four scripts play the built site in Chromium, and **listen** to what it sends to the loudspeaker:
