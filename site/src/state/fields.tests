@@ -1,4 +1,4 @@
-import test_tabs { BrowserTab, css, role }
+import test_tabs { BrowserTab, css, open_tab, role }
 import ../listening {
   Silent, enter, flower, heard, large_field, now_sounding, open_diatonic, small_field, typed,
 }
@@ -43,6 +43,14 @@ test "a finger leaves the field that's being edited, and plays what was typed un
   expect heard() == [hertz] and now_sounding() == [hertz]
   expect tab.value(angle_field) == angle and not tab.is_focused(field)
   expect tab.count(role(:alert)) == advice_count
+}
+
+test "a quick tap that leaves a field sounds once and is let go, even in the largest scale" {
+  set_time_limit(120s)
+  tab = open_tab("/?angle=1/400&seeds=400&scale=399")
+  tab.type(small_field, "2")
+  tab.tap(css(".caps:nth-child(3) > :nth-child(2)"))
+  expect tab.value(angle_field) == "1/600" and heard() == [261.9] and now_sounding() == []
 }
 
 // These angles take seed 4 far away, move home, shrink the scale, and leave no scale at all.
