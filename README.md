@@ -23,7 +23,7 @@ Seeds of one pitch are joined by a spoke. A press on a seed sounds that seed's k
 
 Where the spokes are faint, a moving finger starts a note only on a seed, as it's drawn, or on a petal. It keeps the key that it's holding while it stays on that key's seeds, on its spoke, which is wider while it's lit, or on the ground that a press would sound it from. Another key's seed takes over even where it lies on that spoke. With bold spokes or none, a moving finger sounds whatever a press would. In any head, a petal sounds from its whole wedge of the ring, including beside its tip.
 
-A finger or the mouse keeps its note, or its silence, when the head turns under it, whether by a change of angle or of mode. Then, and all through a drift, **it counts as still until it's more than six pixels from where it was,** whatever passes beneath. Small moves add up, so a slow stroke still strums, six pixels at a time, and a tremor can complete a move that had stopped just short. In a drift, each such move sounds what's under the finger. After any other turn, it keeps its note until it also moves onto something other than what the turn brought beneath it. From then on, as on any still head, the least move counts.
+A finger or the mouse keeps its note, or its silence, when the head turns under it, whether by a change of angle or of mode. Then, and all through a drift, **it counts as still until it's more than six pixels from where it was,** whatever passes beneath. Small moves add up, so a slow stroke still strums, six pixels at a time, and a tremor can complete a move that had stopped just short. In a drift, each such move sounds what's under the finger. After any other turn, it keeps its note until it also moves onto something other than what the turn brought beneath it. From then on, as on any still head, the least move counts. A change of seed count isn't a turn, unless it moves home, so a tremor can strike a note after one.
 
 Each row of typing keys climbs the scale from left to right. If the scale has at most ten notes, each row starts an octave above the one below, and otherwise it goes on from where that one ends. The A key can be moved a row at a time, from an octave below middle C to two above it, and goes back when the scale's size changes. A key that would be four octaves or more above middle C is blank.
 
@@ -31,7 +31,7 @@ Each row of typing keys climbs the scale from left to right. If the scale has at
 
 A key that's still holding a note doesn't repeat into any field. A finger that lands on the flower, its ring or a typing key leaves a field at once, as the mouse does, so that its text is accepted or refused. The finger then plays the key that it landed on, in the new tuning, or turns the ring.
 
-One Escape does all of its work wherever the focus is, even as it closes the help, the list of modes or a message. It puts back the figures in all three fields, and removes their advice.
+One Escape does all of its work wherever the focus is, with or without a modifier such as Shift, even as it closes the help, the list of modes or a message. It puts back the figures in all three fields, and removes their advice.
 
 Escape, or hiding the tab, stops everything. Within a quarter of a second, and with no click, the held notes, the drone, the tones that were ringing and the echo are gone for good. The next note sounds at once and in full, with its own echo, and coming back to the tab starts nothing. Lifting a finger or a key lets its tone ring out. If the page only loses the focus and stays in view, it lets go of the notes that you're holding in the same way, and the drone, the drift and a scale or spiral that it's playing carry on.
 
