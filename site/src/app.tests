@@ -1,5 +1,5 @@
 import test_tabs { css, open_tab, wait }
-import ./listening { flower, press_flower }
+import ./helpers { flower, press_flower }
 
 with test_tabs
 

@@ -1,5 +1,5 @@
 import test_tabs { BrowserTab, css, open_tab, wait }
-import ../listening { Silent, typed }
+import ../helpers { Silent, angle_field, enter, settled_address, typed }
 import ../sound/speaker { Speaker }
 
 // A page that's reloading can't reach a fake Speaker, so only the tests that listen have one.
@@ -49,7 +49,7 @@ test "a link that's copied straight after a change has that change" {
 
 test "a link's angle is read as a typed one is" {
   tab = open_tab("/?angle={each("0.25", "90", "90%20%C2%B0")}")
-  expect tab.value("Fraction of a turn") == "1/4"
+  expect tab.value(angle_field) == "1/4"
 }
 
 test "a damaged link opens the sunflower" {
@@ -72,8 +72,7 @@ test "a mode that's missing, or isn't a whole number from 1 to 400, is 1, and is
 test "the address keeps the picked mode while another stands in" with Speaker = Silent {} {
   tab = open_tab("/?angle=7/12&seeds=24&scale=7&mode=400")
   tab.type("Seeds", "5")
-  wait(1s)
-  expect tab.address() == "/?angle=7/12&seeds=5&scale=7&mode=400"
+  expect settled_address(tab) == "/?angle=7/12&seeds=5&scale=7&mode=400"
   expect typed(tab, "asdfg") == [261.6, 311.1, 349.2, 415.3, 466.2]
 }
 
@@ -102,10 +101,7 @@ test "whatever the player sets, in any order, lasts through a reload" (changes: 
     match change {
       :drift => tab.click("Drift")
       :preset => tab.click("Orwell")
-      :typed_angle => {
-        tab.type("Fraction of a turn", "18/31")
-        tab.press("enter")
-      }
+      :typed_angle => { enter(tab, angle_field, "18/31") }
       :nudge => tab.click("Widen the angle")
       :seeds => tab.type("Seeds", "{41 + i}")
       :scale => tab.click("Scale of 3 notes")

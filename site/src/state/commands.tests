@@ -1,6 +1,7 @@
 import test_tabs { BrowserTab, css, open_tab, role, wait }
-import ../listening {
-  Silent, heard, large_field, now_sounding, open_diatonic, small_field, still_held,
+import ../helpers {
+  Silent, angle_field, control_count, enter, heard, large_field, now_sounding, open_diatonic,
+  small_field, still_held,
 }
 import ../sound/speaker { Speaker }
 
@@ -34,28 +35,27 @@ test "a slider keeps Home, End and ←" {
 
 test "the arrows run no command in the fraction field, or in the help" {
   tab = open_tab("/?angle=7/12&seeds=20&scale=7")
-  tab.click(each("Fraction of a turn", "How it works"))
+  tab.click(each(angle_field, "How it works"))
   for key in ["up", "right", "escape"] { tab.press(key) }
   tab.press_in("Seeds", "a")
-  expect tab.value("Fraction of a turn") == "7/12" and heard() == [261.6]
+  expect tab.value(angle_field) == "7/12" and heard() == [261.6]
 }
 
 test "after a typed angle, ↑ moves the typing keys as far as they go, and leaves the angle" {
   tab = open_tab("/?scale=7")
-  tab.type("Fraction of a turn", "7/12")
-  for key in ["enter", "up", "a", "up", "up", "up", "a"] { tab.press(key) }
-  expect tab.value("Fraction of a turn") == "7/12"
+  enter(tab, angle_field, "7/12")
+  for key in ["up", "a", "up", "up", "up", "a"] { tab.press(key) }
+  expect tab.value(angle_field) == "7/12"
   expect heard() == [523.3, 1046.5]
 }
 
 test "after a typed angle, → and ← nudge it there and back" {
   tab = open_tab("/")
-  tab.type("Fraction of a turn", "18/31")
-  tab.press("enter")
+  enter(tab, angle_field, "18/31")
   tab.press("right")
   expect tab.texts(css("#degrees")) == ["209.042°"]
   tab.press("left")
-  expect tab.value("Fraction of a turn") == "18/31"
+  expect tab.value(angle_field) == "18/31"
 }
 
 test "on the Seeds slider, ↓ moves the typing keys and → adds a seed" {
@@ -66,15 +66,14 @@ test "on the Seeds slider, ↓ moves the typing keys and → adds a seed" {
   tab.press("a")
   expect tab.texts(css("#seed-count")) == ["100"] and heard() == [130.8]
   tab.press("right")
-  expect tab.texts(css("#seed-count")) == ["101"] and tab.value("Fraction of a turn") == "7/12"
+  expect tab.texts(css("#seed-count")) == ["101"] and tab.value(angle_field) == "7/12"
 }
 
-// Tab finds the controls, so this covers any that's added later.
 test "whichever control has the focus, ↑ and ↓ move the typing keys and never the tuning" {
   set_time_limit(120s)
   tab = open_tab("/?angle=7/12&seeds=20&scale=7")
   var sliders_met = 0
-  for _ in 0..tab.count(css(`:is(button, input):not([tabindex="-1"])`)) {
+  for _ in 0..control_count(tab) {
     tab.press("tab")
     sliders_met += tab.count(css(`[type="range"]:focus`))
     for (arrow, hertz) in [("up", 523.3), ("down", 261.6)] {
@@ -83,10 +82,7 @@ test "whichever control has the focus, ↑ and ↓ move the typing keys and neve
         expect tab.texts(css("#degrees, #seed-count")) == ["210.000°", "20"]
       }
 
-      if ["Fraction of a turn", large_field, small_field].any(field => tab.is_focused(field)) {
-        continue
-      }
-
+      if [angle_field, large_field, small_field].any(field => tab.is_focused(field)) { continue }
       tab.press("a")
       expect heard().last() == hertz
     }
@@ -147,7 +143,7 @@ test "Escape stops everything" {
 test "Escape stops the drone whichever control has the focus, and in the help" {
   set_time_limit(120s)
   tab = open_tab("/?angle=7/12&seeds=20&scale=7")
-  for tabs in 0..tab.count(css(`:is(button, input):not([tabindex="-1"])`)) {
+  for tabs in 0..control_count(tab) {
     tab.click("Drone")
     for _ in 0..tabs { tab.press("tab") }
     tab.press("escape")
@@ -217,7 +213,7 @@ test "with a message, the help or the list of modes open, one Escape anywhere do
   tab = open_tab("/?angle=7/12&seeds=8&scale=3")
   opener = each(Text("Copy link"), Text("How it works"), css("#mode"))
   var was_on_message = false
-  for tabs in 0..tab.count(css(`:is(button, input):not([tabindex="-1"])`)) {
+  for tabs in 0..control_count(tab) {
     tab.type(large_field, "x")
     for button in [Text("Drone"), Text("Copy link"), opener] { tab.click(button) }
     for _ in 0..tabs { tab.press("shift+tab") }

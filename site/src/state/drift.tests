@@ -1,5 +1,5 @@
 import test_tabs { BrowserTab, wait }
-import ../listening { open_head }
+import ../helpers { angle_field, open_head }
 
 with test_tabs
 
@@ -24,13 +24,13 @@ test "setting the angle stops the drift" {
   tab = start_drifting()
   tab.click("Piano")
   wait(500ms)
-  expect tab.value("Fraction of a turn") == "7/12"
+  expect tab.value(angle_field) == "7/12"
   expect tab.attribute("Drift", "aria-pressed") == "false"
 }
 
 test "the drift doesn't overwrite a fraction that's being typed" {
   tab = start_drifting()
-  tab.type("Fraction of a turn", "5/")
+  tab.type(angle_field, "5/")
   wait(500ms)
-  expect tab.value("Fraction of a turn") == "5/"
+  expect tab.value(angle_field) == "5/"
 }

@@ -1,12 +1,11 @@
 import test_tabs { BrowserTab, css, open_tab, role }
-import ../listening {
-  Silent, enter, flower, heard, large_field, now_sounding, open_diatonic, small_field, typed,
+import ../helpers {
+  Silent, angle_field, control_count, enter, flower, heard, large_field, now_sounding,
+  open_diatonic, small_field, typed,
 }
 import ../sound/speaker { Speaker }
 
 with test_tabs, Speaker = Silent {}
-
-const angle_field = "Fraction of a turn"
 
 type Target = seed_four | key_s | ring
 
@@ -109,12 +108,11 @@ test "one Escape puts back the figures in fields that have been left, even if it
   expect typed(tab, "s") == [293.7]
 }
 
-// Tab finds the controls, so this covers any that's added later.
 test "whichever control has the focus, Escape leaves every field with its figure and no advice" {
   set_time_limit(120s)
   tab = open_diatonic(2)
   step_field = each(large_field, small_field)
-  for tabs in 0..tab.count(css(`:is(button, input):not([tabindex="-1"])`)) {
+  for tabs in 0..control_count(tab) {
     for field in [step_field, angle_field] { tab.type(field, "x") }
     tab.focus("Harp")
     for _ in 0..tabs { tab.press("tab") }

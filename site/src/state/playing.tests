@@ -1,5 +1,5 @@
 import test_tabs { css, open_tab, wait }
-import ../listening { Silent, flower, heard, now_sounding, open_diatonic, steps, typed }
+import ../helpers { Silent, flower, heard, now_sounding, open_diatonic, steps, typed }
 
 with test_tabs, Speaker = Silent {}
 

@@ -1,8 +1,8 @@
 import random
 import test_tabs { BrowserTab, css, open_tab, wait }
-import ../listening {
-  Silent, enter, flower, heard, large_field, now_sounding, open_diatonic, open_head, press_flower,
-  set_head, still_held,
+import ../helpers {
+  Silent, angle_field, enter, flower, heard, large_field, now_sounding, open_diatonic, open_head,
+  press_flower, set_head, still_held,
 }
 import ../rules/angle { Angle }
 import ../rules/disc { Disc }
@@ -46,33 +46,26 @@ test "a strum along a spiral sounds no spoke that it doesn't touch" {
 }
 
 // Goes straight from each seed's center to the next. They're numbered from 1, as in the readout.
-fn strum(head: Head, numbers: [Int]) {
-  tab = open_head(head.angle.fraction_text(), head.seed_count)
+fn strum(tab: BrowserTab, head: Head, numbers: [Int]) {
   places = Disc(head).places
-  for i, number in numbers {
-    tab.point_at(flower(), places[number - 1].x, places[number - 1].y)
-    if i == 0 { tab.pointer_down() }
-  }
+  path = numbers.map(number => places[number - 1])
+  press_flower(tab, path[0].x, path[0].y)
+  for at in path[1..] { tab.point_at(flower(), at.x, at.y) }
 }
 
 test "a strum along a spiral sounds its seeds, and not the faint spokes that it crosses" {
-  strum(Head(Angle(31, 53), 233), [61, 90, 119, 148, 177, 206])
+  strum(open_head("31/53", 233), Head(Angle(31, 53), 233), [61, 90, 119, 148, 177, 206])
   expect heard() == [279.3, 272.1, 265.1, 516.5, 503.1, 490.1]
 }
 
 test "so does one in another mode" {
   tab = open_tab("/?angle=31/53&seeds=233&scale=7&mode=4")
-  places = Disc(Head(Angle(31, 53), 233).turned_to(3)).places
-  press_flower(tab, places[60].x, places[60].y)
-  for number in [90, 119, 148, 177, 206] {
-    tab.point_at(flower(), places[number - 1].x, places[number - 1].y)
-  }
-
+  strum(tab, Head(Angle(31, 53), 233).turned_to(3), [61, 90, 119, 148, 177, 206])
   expect heard() == [331.1, 322.5, 314.2, 306.1, 298.2, 290.5]
 }
 
 test "a falling spiral of a full head only falls" {
-  strum(Head(Angle(69, 305), 400), List.filled_by(16, i => 61 + 22 * i))
+  strum(open_head("69/305", 400), Head(Angle(69, 305), 400), List.filled_by(16, i => 61 + 22 * i))
   notes = heard()
   expect notes.size == 16 and notes[0] == 389.4 and notes[15] == 306.7
   for i in 1..16 { expect notes[i] < notes[i - 1] }
@@ -243,7 +236,7 @@ fn turn_head(tab: BrowserTab, turn: Turn, round: Int) {
       tab.finger_move(flower(), knob.x, knob.y, finger: 2)
       tab.finger_up(finger: 2)
     }
-    :typed_angle => enter(tab, "Fraction of a turn", "{137 + round}.7")
+    :typed_angle => enter(tab, angle_field, "{137 + round}.7")
     :typed_step => enter(tab, large_field, "{110 + round}")
     :drift => if round == 0 { tab.click("Drift") } else { wait(300ms) }
     :mode => tab.press("]")
@@ -293,7 +286,7 @@ test "in a drift, a finger that really moves holds what a press would sound, how
     wait(600ms)
     at = beside(at, dice.float(), 7.0 * pixel_of(tab))
     tab.point_at(flower(), at.x, at.y)
-    head = Head(Angle.parse(tab.value("Fraction of a turn")), 24)
+    head = Head(Angle.parse(tab.value(angle_field)), 24)
     seed = Disc(head).key_at(at)?.first_seed
     expect now_sounding() == (if seed is some(held) { [hertz_of(head, held)] } else { [] })
     met.add(seed)

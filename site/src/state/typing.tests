@@ -1,5 +1,7 @@
 import test_tabs { css, open_tab, wait }
-import ../listening { Silent, heard, open_diatonic, still_held, typed }
+import ../helpers {
+  Silent, angle_field, control_count, heard, open_diatonic, settled_address, still_held, typed,
+}
 import ../sound/speaker { Speaker }
 
 with test_tabs, Speaker = Silent {}
@@ -15,15 +17,12 @@ test "] three times turns major to minor in silence, and [ keeps a move made wit
 test "[ and ] wrap round, and step from the mode in use" {
   tab = open_diatonic(7)
   tab.press("]")
-  wait(1s)
-  expect tab.address() == "/?angle=7/12&seeds=24&scale=7"
+  expect settled_address(tab) == "/?angle=7/12&seeds=24&scale=7"
   tab.press("[")
-  wait(1s)
-  expect tab.address() == "/?angle=7/12&seeds=24&scale=7&mode=7"
+  expect settled_address(tab) == "/?angle=7/12&seeds=24&scale=7&mode=7"
   tab.type("Seeds", "5")
   tab.press("[")
-  wait(1s)
-  expect tab.address() == "/?angle=7/12&seeds=5&scale=7&mode=4"
+  expect settled_address(tab) == "/?angle=7/12&seeds=5&scale=7&mode=4"
 }
 
 test "] goes by position, steps once while it's held, and leaves a browser's shortcuts alone" {
@@ -31,23 +30,20 @@ test "] goes by position, steps once while it's held, and leaves a browser's sho
   for key in ["ctrl+]", "alt+]", "meta+]", "shift+]"] { tab.press(key) }
   tab.key_down("]")
   tab.key_repeat("]")
-  wait(1s)
-  expect tab.address().ends_with("&mode=3")
+  expect settled_address(tab).ends_with("&mode=3")
 }
 
 test "] does nothing with no scale" {
   tab = open_tab("/?angle=1/2&seeds=8&mode=2")
   tab.press("]")
-  wait(1s)
-  expect tab.address() == "/?angle=1/2&seeds=8&mode=2"
+  expect settled_address(tab) == "/?angle=1/2&seeds=8&mode=2"
 }
 
 test "] leaves the mode alone in the angle's field, and in the help" {
   tab = open_diatonic(2)
-  tab.click(each("Fraction of a turn", "How it works"))
+  tab.click(each(angle_field, "How it works"))
   tab.press("]")
-  wait(1s)
-  expect tab.address().ends_with("&mode=2")
+  expect settled_address(tab).ends_with("&mode=2")
 }
 
 test "changing the mode stops neither a drift nor the scale that's playing" {
@@ -62,7 +58,6 @@ test "changing the mode stops neither a drift nor the scale that's playing" {
   expect heard().size == 3 and tab.has_text(css("#readout strong"), "E♭")
 }
 
-// Tab finds the fields, so this covers any that's added later.
 test "no key that's holding a note types into any field, and each goes on sounding" {
   set_time_limit(120s)
   tab = open_diatonic(2)
@@ -70,7 +65,7 @@ test "no key that's holding a note types into any field, and each goes on soundi
   for key in keys { tab.key_down(key) }
   field = css(`input:not([type="range"]):focus`)
   var fields_met = 0
-  for _ in 0..tab.count(css(`:is(button, input):not([tabindex="-1"])`)) {
+  for _ in 0..control_count(tab) {
     tab.press("tab")
     if tab.count(field) == 0 { continue }
     figure = tab.value(field)

@@ -1,5 +1,5 @@
 import test_tabs { css, open_tab }
-import ../listening { Silent, flower, heard, open_diatonic, open_head, press_flower, still_held }
+import ../helpers { Silent, heard, open_diatonic, open_head, press_flower, still_held }
 import ../sound/speaker { Speaker }
 
 with test_tabs, Speaker = Silent {}
@@ -7,8 +7,7 @@ with test_tabs, Speaker = Silent {}
 // At a quarter of a turn, the spokes are C at the top, then E♭, F♯ and A.
 test "a seed sounds while it's pressed, and lights all the seeds of its key" {
   tab = open_head("1/4", 9)
-  tab.point_at(flower(), -200.0, 0.0)
-  tab.pointer_down()
+  press_flower(tab, -200.0, 0.0)
   expect still_held() == [440.0]
   expect tab.count(css(".seed.lit")) == 2 and tab.count(css(".spoke.lit")) == 1
   expect tab.texts(css("#readout > *")) == ["A", "Seed 4 · 900.0¢ above C · 440.0 Hz"]
@@ -19,8 +18,7 @@ test "a seed sounds while it's pressed, and lights all the seeds of its key" {
 
 test "the bare ground between the spokes is silent" {
   tab = open_head("1/4", 9)
-  tab.point_at(flower(), 150.0, 150.0)
-  tab.pointer_down()
+  press_flower(tab, 150.0, 150.0)
   expect heard() == []
 }
 

@@ -1,5 +1,5 @@
 import test_tabs { BrowserTab, css, open_tab, wait }
-import ../listening { Silent, heard, open_diatonic, open_head, still_held, typed }
+import ../helpers { Silent, angle_field, heard, open_diatonic, open_head, still_held, typed }
 import ../sound/speaker { Speaker }
 
 with test_tabs, Speaker = Silent {}
@@ -54,7 +54,7 @@ test "leaving the tab, or pressing Command, lets go of the keys" {
 test "typing a fraction or a browser's shortcut is silent, and Enter goes back to playing" {
   tab = open_pentatonic()
   tab.press("ctrl+a")
-  tab.type("Fraction of a turn", "18/31")
+  tab.type(angle_field, "18/31")
   expect heard() == []
   tab.press("enter")
   tab.press("a")

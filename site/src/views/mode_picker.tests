@@ -1,10 +1,10 @@
 import test_tabs { BrowserTab, css, open_tab, role, wait }
-import ../listening { Silent, flower, heard, now_sounding, open_diatonic, press_flower, typed }
+import ../helpers {
+  Silent, flower, heard, now_sounding, open_diatonic, press_flower, shown_mode, typed,
+}
 import ../sound/speaker { Speaker }
 
 with test_tabs, Speaker = Silent {}
-
-fn shown(tab: BrowserTab) -> List<Text> { tab.texts(css("#mode-number, #mode-name")) }
 
 fn go_to(tab: BrowserTab, mode: Str) {
   tab.click(css("#mode"))
@@ -14,18 +14,18 @@ fn go_to(tab: BrowserTab, mode: Str) {
 test "the buttons step once for a click or a key, and wrap round" {
   tab = open_diatonic(7)
   tab.click("Next mode")
-  expect shown(tab) == ["Mode 1 of 7", "Lydian"]
+  expect shown_mode(tab) == ["Mode 1 of 7", "Lydian"]
   tab.press_in("Previous mode", each("enter", "space"))
-  expect shown(tab) == ["Mode 7 of 7", "Locrian"]
+  expect shown_mode(tab) == ["Mode 7 of 7", "Locrian"]
   tab.click("Previous mode")
-  expect shown(tab) == ["Mode 6 of 7", "Phrygian"] and heard() == []
+  expect shown_mode(tab) == ["Mode 6 of 7", "Phrygian"] and heard() == []
 }
 
 test "a tap steps once, even while another finger holds a note, and scrolling doesn't" {
   tab = open_diatonic(2)
   tab.resize(390, 900)
   tab.tap("Next mode")
-  expect shown(tab) == ["Mode 3 of 7", "Mixolydian"]
+  expect shown_mode(tab) == ["Mode 3 of 7", "Mixolydian"]
   tab.finger_down(flower(), 110.8, 64.0, finger: 1)
   tab.finger_down("Next mode", 20.0, 20.0, finger: 2)
   tab.finger_up(finger: 2)
@@ -34,46 +34,46 @@ test "a tap steps once, even while another finger holds a note, and scrolling do
   tab.finger_down("Next mode", 20.0, 20.0)
   tab.finger_move("Next mode", 20.0, -100.0)
   tab.finger_up()
-  expect shown(tab) == ["Mode 4 of 7", "Dorian"]
+  expect shown_mode(tab) == ["Mode 4 of 7", "Dorian"]
 }
 
 test "the last mode stands in while there are too few notes, and the picked one comes back" {
   tab = open_diatonic(7)
   tab.key_down("s")
   tab.type("Seeds", "5")
-  expect shown(tab) == ["Mode 5 of 5"] and now_sounding() == []
+  expect shown_mode(tab) == ["Mode 5 of 5"] and now_sounding() == []
   tab.type("Seeds", "1")
   expect tab.count(css(".modes")) == 0
   tab.type("Seeds", "24")
-  expect shown(tab) == ["Mode 7 of 7", "Locrian"]
+  expect shown_mode(tab) == ["Mode 7 of 7", "Locrian"]
 }
 
 test "a link's mode waits for a scale that's large enough" {
   tab = open_diatonic(9)
-  expect shown(tab) == ["Mode 7 of 7", "Locrian"]
+  expect shown_mode(tab) == ["Mode 7 of 7", "Locrian"]
   tab.click("Scale of 11 notes")
-  expect shown(tab) == ["Mode 9 of 11"]
+  expect shown_mode(tab) == ["Mode 9 of 11"]
 }
 
 test "a mode is named by its steps, at any angle" {
-  expect shown(open_diatonic(2)) == ["Mode 2 of 7", "Major"]
+  expect shown_mode(open_diatonic(2)) == ["Mode 2 of 7", "Major"]
   meantone = open_tab("/?angle=18/31&seeds=24&scale=7&mode=2")
-  expect shown(meantone) == ["Mode 2 of 7", "Major"] and typed(meantone, "d") == [327.2]
+  expect shown_mode(meantone) == ["Mode 2 of 7", "Major"] and typed(meantone, "d") == [327.2]
   tab = open_tab("/?angle=5/12&seeds=24&scale=7")
-  expect shown(tab) == ["Mode 1 of 7", "Locrian"]
-  expect typed(tab, "[[") == [] and shown(tab) == ["Mode 6 of 7", "Major"]
+  expect shown_mode(tab) == ["Mode 1 of 7", "Locrian"]
+  expect typed(tab, "[[") == [] and shown_mode(tab) == ["Mode 6 of 7", "Major"]
 }
 
 test "Piano is major, Mavila bends its held notes, and Sunflower moves home and lets them go" {
   tab = open_tab("/")
   tab.click("Piano")
-  expect shown(tab) == ["Mode 2 of 7", "Major"]
+  expect shown_mode(tab) == ["Mode 2 of 7", "Major"]
   for key in ["a", "f"] { tab.key_down(key) }
   tab.click("Mavila")
   expect heard() == [261.6, 349.2] and now_sounding() == [261.6, 353.5]
-  expect shown(tab) == ["Mode 2 of 7"]
+  expect shown_mode(tab) == ["Mode 2 of 7"]
   tab.click("Sunflower")
-  expect shown(tab) == ["Mode 1 of 13"] and now_sounding() == []
+  expect shown_mode(tab) == ["Mode 1 of 13"] and now_sounding() == []
 }
 
 test "an angle that's picked replaces the mode, even from a head with no scale" {
@@ -85,7 +85,7 @@ test "an angle that's picked replaces the mode, even from a head with no scale" 
     ("Mavila", "2 of 7"),
   )
   tab.click(preset)
-  expect shown(tab) == ["Mode {mode}"]
+  expect shown_mode(tab) == ["Mode {mode}"]
 }
 
 test "going straight to a mode has a held chord glide there, and closes the list" {
@@ -93,7 +93,7 @@ test "going straight to a mode has a held chord glide there, and closes the list
   for key in ["a", "d", "g"] { tab.key_down(key) }
   go_to(tab, "5 Minor")
   expect heard().size == 3 and now_sounding() == [261.6, 311.1, 392.0]
-  expect shown(tab) == ["Mode 5 of 7", "Minor"] and tab.count(css(".options")) == 0
+  expect shown_mode(tab) == ["Mode 5 of 7", "Minor"] and tab.count(css(".options")) == 0
 }
 
 test "going to the mode that's standing in picks it, and lets go of nothing" {
@@ -104,7 +104,7 @@ test "going to the mode that's standing in picks it, and lets go of nothing" {
   go_to(tab, "7 Locrian")
   expect now_sounding() == [277.2]
   tab.click("Scale of 11 notes")
-  expect shown(tab) == ["Mode 7 of 11"]
+  expect shown_mode(tab) == ["Mode 7 of 11"]
 }
 
 test "mode 200 of 377 is one pick away, and goes into the link" {

@@ -1,5 +1,5 @@
 import test_tabs { css, open_tab }
-import ../listening { Silent, open_diatonic, open_head, press_flower, still_held }
+import ../helpers { Silent, open_diatonic, open_head, press_flower, still_held }
 import ../sound/speaker { Speaker }
 
 with test_tabs, Speaker = Silent {}

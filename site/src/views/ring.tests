@@ -1,5 +1,5 @@
 import test_tabs { css, open_tab }
-import ../listening { Silent, flower, heard, open_head, press_flower }
+import ../helpers { Silent, angle_field, flower, heard, open_head, press_flower }
 import ../sound/speaker { Speaker }
 
 with test_tabs, Speaker = Silent {}
@@ -21,14 +21,14 @@ test "a strum that runs onto the ring doesn't turn it" {
   press_flower(tab, 0.0, -250.0)
   tab.point_at(flower(), 0.0, -468.0)
   tab.point_at(flower(), 468.0, 0.0)
-  expect tab.value("Fraction of a turn") == "1/4"
+  expect tab.value(angle_field) == "1/4"
 }
 
 test "touching the ring without turning it keeps a fraction that's finer than the dial" {
   tab = open_head("46368/121393", 101)
   press_flower(tab, 0.0, -468.0)
   tab.point_at(flower(), 0.0, -460.0)
-  expect tab.value("Fraction of a turn") == "46368/121393"
+  expect tab.value(angle_field) == "46368/121393"
 }
 
 test "the piano's notes go clockwise from C at the top" {

@@ -1,5 +1,5 @@
 import test_tabs { BrowserTab, css, open_tab, wait }
-import ../listening { open_head, steps }
+import ../helpers { open_head, steps }
 
 with test_tabs
 

@@ -1,5 +1,5 @@
 import test_tabs { BrowserTab, css, open_tab }
-import ../listening { Silent }
+import ../helpers { Silent }
 import ../sound/speaker { Speaker }
 
 with test_tabs, Speaker = Silent {}

@@ -1,5 +1,5 @@
 import test_tabs { open_tab, wait }
-import ../listening { Silent, heard, open_diatonic, still_held }
+import ../helpers { Silent, heard, open_diatonic, still_held }
 import ../sound/speaker { Speaker }
 
 with test_tabs, Speaker = Silent {}

@@ -1,25 +1,16 @@
-import test_tabs { BrowserTab, css, open_tab, role, wait }
-import ../listening {
-  Silent, enter, heard, large_field, now_sounding, open_diatonic, small_field, steps, typed,
+import test_tabs { css, open_tab, role, wait }
+import ../helpers {
+  Silent, angle_field, enter, heard, large_field, now_sounding, open_diatonic, settled_address,
+  shown_mode, small_field, steps, typed,
 }
 import ../sound/speaker { Speaker }
 
 with test_tabs, Speaker = Silent {}
 
-fn angle(tab: BrowserTab) -> Text { tab.value("Fraction of a turn") }
-
-fn mode(tab: BrowserTab) -> List<Text> { tab.texts(css("#mode-number, #mode-name")) }
-
-// The address lags a moment behind the controls.
-fn address(tab: BrowserTab) -> Text {
-  wait(1s)
-  tab.address()
-}
-
 test "a large step of 193.2 gives meantone, which plays at once and goes into the link" {
   tab = open_diatonic(2)
   enter(tab, large_field, "193.2")
-  expect angle(tab) == "1161/2000" and mode(tab) == ["Mode 2 of 7", "Major"]
+  expect tab.value(angle_field) == "1161/2000" and shown_mode(tab) == ["Mode 2 of 7", "Major"]
   expect steps(tab) == ["5 large of 193.2¢", "2 small of 117.0¢"]
   expect typed(tab, "asdfghjk") == [261.6, 292.5, 327.0, 349.9, 391.2, 437.4, 489.1, 523.3]
   tab.click("Copy link")
@@ -29,12 +20,14 @@ test "a large step of 193.2 gives meantone, which plays at once and goes into th
 test "either step sets the angle, exactly if that fits, and the other changes to suit" {
   tab = open_diatonic(2)
   enter(tab, small_field, "90¢")
-  expect angle(tab) == "117/200" and steps(tab) == ["5 large of 204.0¢", "2 small of 90.0¢"]
+  expect tab.value(angle_field) == "117/200"
+    and steps(tab) == ["5 large of 204.0¢", "2 small of 90.0¢"]
   expect typed(tab, "g") == [392.4]
   enter(tab, large_field, "200")
-  expect angle(tab) == "7/12"
+  expect tab.value(angle_field) == "7/12"
   enter(tab, large_field, "193.157")
-  expect angle(tab) == "78195/134707" and steps(tab) == ["5 large of 193.2¢", "2 small of 117.1¢"]
+  expect tab.value(angle_field) == "78195/134707"
+    and steps(tab) == ["5 large of 193.2¢", "2 small of 117.1¢"]
 }
 
 test "the sunflower's rounded figure changes nothing, and a typed one keeps its seeds" {
@@ -42,19 +35,21 @@ test "the sunflower's rounded figure changes nothing, and a typed one keeps its 
   tab.focus(large_field)
   expect tab.value(large_field) == "108.2"
   tab.press("enter")
-  expect angle(tab) == "377/987" and not tab.is_focused(large_field)
+  expect tab.value(angle_field) == "377/987" and not tab.is_focused(large_field)
   enter(tab, large_field, "120")
-  expect angle(tab) == "19/50" and steps(tab) == ["8 large of 120.0¢", "5 small of 48.0¢"]
+  expect tab.value(angle_field) == "19/50"
+    and steps(tab) == ["8 large of 120.0¢", "5 small of 48.0¢"]
   expect tab.value("Seeds") == "233" and typed(tab, "asd") == [261.6, 269.0, 288.3]
 }
 
 test "a scale of fourths keeps its mode, and Mavila its two large steps" {
   tab = open_tab("/?angle=5/12&seeds=24&scale=7&mode=6")
   enter(tab, large_field, "204")
-  expect angle(tab) == "83/200" and mode(tab) == ["Mode 6 of 7", "Major"]
+  expect tab.value(angle_field) == "83/200" and shown_mode(tab) == ["Mode 6 of 7", "Major"]
   tab.click("Mavila")
   enter(tab, large_field, "225")
-  expect angle(tab) == "9/16" and steps(tab) == ["2 large of 225.0¢", "5 small of 150.0¢"]
+  expect tab.value(angle_field) == "9/16"
+    and steps(tab) == ["2 large of 225.0¢", "5 small of 150.0¢"]
   expect typed(tab, "f") == [354.3]
 }
 
@@ -63,7 +58,7 @@ test "a held chord bends to a typed step over the drone, and no tone starts" {
   tab.click("Drone")
   for key in ["a", "d", "g"] { tab.key_down(key) }
   enter(tab, large_field, "210")
-  expect angle(tab) == "47/80" and heard() == [130.8, 261.6, 311.1, 392.0]
+  expect tab.value(angle_field) == "47/80" and heard() == [130.8, 261.6, 311.1, 392.0]
   expect now_sounding() == [130.8, 261.6, 308.4, 393.1]
 }
 
@@ -71,17 +66,17 @@ test "a scale that's standing in becomes the picked one, and the keys stay where
   tab = open_tab("/?angle=18/31&seeds=24&scale=8")
   tab.press("up")
   enter(tab, large_field, "200")
-  expect angle(tab) == "7/12" and tab.texts(css("#scale-size")) == ["7 notes"]
+  expect tab.value(angle_field) == "7/12" and tab.texts(css("#scale-size")) == ["7 notes"]
   expect tab.is_visible("Scale of 8 notes") and typed(tab, "a") == [523.3]
-  expect address(tab) == "/?angle=7/12&seeds=24&scale=7"
+  expect settled_address(tab) == "/?angle=7/12&seeds=24&scale=7"
 }
 
 test "a mode that's standing in stays in use, and the picked one is kept" {
   tab = open_tab("/?angle=18/31&seeds=24&scale=8&mode=8")
   tab.key_down("s")
   enter(tab, large_field, "200")
-  expect mode(tab) == ["Mode 7 of 7", "Locrian"] and now_sounding() == [277.2]
-  expect address(tab) == "/?angle=7/12&seeds=24&scale=7&mode=8"
+  expect shown_mode(tab) == ["Mode 7 of 7", "Locrian"] and now_sounding() == [277.2]
+  expect settled_address(tab) == "/?angle=7/12&seeds=24&scale=7&mode=8"
 }
 
 test "the largest scale takes the finest step that keeps it, and refuses a finer one" {
@@ -92,7 +87,7 @@ test "the largest scale takes the finest step that keeps it, and refuses a finer
     == ["That's so near this step's limit that the nearest angle would lose the scale."]
   enter(tab, small_field, "0.002")
   expect steps(tab) == ["1 large of 1198.673¢", "398 small of 0.003¢"]
-  expect address(tab) == "/?angle=1/360000&seeds=400&scale=399&mode=399"
+  expect settled_address(tab) == "/?angle=1/360000&seeds=400&scale=399&mode=399"
 }
 
 test "text that isn't a size is refused with advice, until Escape brings back the figure" {
@@ -104,7 +99,7 @@ test "text that isn't a size is refused with advice, until Escape brings back th
     expect tab.texts(role(:alert))
       == ["Type a number of cents above zero, with up to three decimals, such as 193.2."]
     expect tab.is_focused(field) and tab.attribute(field, "aria-invalid") == "true"
-    expect angle(tab) == "7/12" and heard() == [] and tab.value(field) == text
+    expect tab.value(angle_field) == "7/12" and heard() == [] and tab.value(field) == text
     tab.press("escape")
     expect steps(tab) == ["5 large of 200.0¢", "2 small of 100.0¢"] and tab.count(role(:alert)) == 0
   }
@@ -126,7 +121,7 @@ test "a size that would lose the scale bends no note, and doesn't pick a stand-i
   tab.key_down("d")
   tab.type(large_field, each("160", "250"))
   tab.press(each("enter", "tab"))
-  expect tab.texts(role(:alert)) == [advice] and address(tab) == link
+  expect tab.texts(role(:alert)) == [advice] and settled_address(tab) == link
   expect heard().size == 1 and now_sounding() == heard()
 }
 
@@ -151,17 +146,17 @@ test "leaving a field accepts its text, unless that's the figure or Escape has p
   for key in ["tab", "tab"] { tab.press(key) }
   tab.type(large_field, "200")
   for key in ["escape", "tab", "enter"] { tab.press(key) }
-  expect address(tab) == "/?angle=18/31&seeds=24&scale=8"
+  expect settled_address(tab) == "/?angle=18/31&seeds=24&scale=8"
   tab.type(large_field, "204")
   tab.press("tab")
-  expect angle(tab) == "117/200" and tab.value(small_field) == "90.0"
+  expect tab.value(angle_field) == "117/200" and tab.value(small_field) == "90.0"
 }
 
 test "a rounded figure that's typed again is taken as it's typed" {
   tab = open_tab("/?angle=78195/134707&seeds=24&scale=7")
   tab.type(large_field, "193.2")
   tab.press(each("enter", "tab"))
-  expect angle(tab) == "1161/2000"
+  expect tab.value(angle_field) == "1161/2000"
 }
 
 test "refused text goes when the angle or the scale changes, or the other step is typed" {
@@ -190,9 +185,9 @@ test "no key plays or runs a command in a field, and they all do after Enter" {
   tab = open_diatonic(2)
   tab.type(each(large_field, small_field), "1")
   for key in ["a", "]", "up", "right", "shift+right", "escape", "enter"] { tab.press(key) }
-  expect heard() == [] and address(tab) == "/?angle=7/12&seeds=24&scale=7&mode=2"
+  expect heard() == [] and settled_address(tab) == "/?angle=7/12&seeds=24&scale=7&mode=2"
   for key in ["a", "]", "up", "a", "right"] { tab.press(key) }
-  expect heard() == [261.6, 523.3] and mode(tab)[0] == "Mode 3 of 7"
+  expect heard() == [261.6, 523.3] and shown_mode(tab)[0] == "Mode 3 of 7"
   expect tab.texts(css("#degrees")) == ["210.010°"]
 }
 
@@ -242,5 +237,6 @@ test "on a phone, Enter leaves the steps in view" {
   tab.type(large_field, "204")
   before = tab.bounding_box(large_field)
   tab.press("enter")
-  expect angle(tab) == "117/200" and (tab.bounding_box(large_field).y - before.y).abs() < 30.0
+  expect tab.value(angle_field) == "117/200"
+    and (tab.bounding_box(large_field).y - before.y).abs() < 30.0
 }
