@@ -67,7 +67,7 @@ test "a share of a turn that fits is never rounded" (pick: u32) {
   }
 }
 
-test "any other share is rounded as its degrees are" (pick: u32) {
+test "a share of a turn that doesn't fit is rounded as its degrees are" (pick: u32) {
   million = 1_000_000
   share = Int(pick) % million
   if million / share.gcd(million) <= 360_000 { return }

@@ -45,7 +45,7 @@ test "a size that would swap the steps, level them or lose one is refused, with 
     == "To keep this scale, the large step has to be over 600¢ and under 1200¢."
 }
 
-test "so is one whose nearest angle is the limit, but not one that's as near to another angle" {
+test "a size is refused if its nearest angle is the limit, unless another angle is as near" {
   expect resized(scale_at("1/5", 4), :large, 1199.996) fails :near_a_limit
   expect resized(scale_at("1/5", 4), :small, 0.001) fails :near_a_limit
   expect outcome("1/5", 4, :large, "1199.995") == "1/360000"
@@ -73,8 +73,9 @@ fn any_scale(share: Int, parts: Int, pick: Int) -> Scale? {
   in_mode(try Scale.of(Head(angle, size)), pick % size + 1)
 }
 
-// Works from the ticket's words: it lays the two steps end to end, and sees where seeds 1 and 2
-// land. That's only the angle if every other seed then lands an angle past the last.
+// A slow model, which on purpose shares no working with `resized`. It lays the two steps end to
+// end, and sees where seeds 1 and 2 land. That's only the angle if every other seed then lands an
+// angle past the last.
 fn slow_angle(scale: Scale, step: Step, size: Int) -> (Int, Int)? {
   (larges, smalls) = scale.step_counts()
   (own, others) = if step == :large { (larges, smalls) } else { (smalls, larges) }

@@ -81,7 +81,7 @@ fn Thicket.disc(self) -> Disc {
   Disc(Head(Angle(share, @parts), min(@parts + @extra, 400)))
 }
 
-test "among faint spokes too, any stroke over a seed's center sounds it" (
+test "among faint spokes, any stroke over a seed's center sounds it" (
   thicket: Thicket,
   pick: u8,
   crossing: Crossing,

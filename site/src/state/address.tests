@@ -30,7 +30,7 @@ test "seeds and a scale that are picked during a drift last through a reload" {
   expect shown(tab)[1..] == ["100", "5"]
 }
 
-test "so does an angle that's set just before a drift" {
+test "an angle that's set just before a drift lasts through a reload" {
   tab = open_tab("/")
   tab.set_frame_rate(5)
   for button in ["Piano", "Drift"] { tab.click(button) }

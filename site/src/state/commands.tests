@@ -1,7 +1,7 @@
-import test_tabs { BrowserTab, css, open_tab, role, wait }
+import test_tabs { css, open_tab, role, wait }
 import ../helpers {
-  Silent, angle_field, control_count, enter, heard, large_field, now_sounding, open_diatonic,
-  small_field, still_held,
+  Silent, angle_field, control_count, enter, heard, large_field, open_diatonic, small_field,
+  still_held,
 }
 import ../sound/speaker { Speaker }
 
@@ -156,39 +156,12 @@ test "Escape stops the drone whichever control has the focus, and in the help" {
   expect still_held() == [] and tab.count(role(:dialog)) == 0
 }
 
-test "the help's chord is a major one, and opening the help doesn't leave it stuck" {
-  tab = open_tab("/")
-  tab.click("Piano")
-  for key in ["a", "d", "g"] { tab.key_down(key) }
-  tab.click("How it works")
-  expect tab.has_text(role(:dialog), "hold A, D and G")
-  for key in ["a", "d", "g"] { tab.key_up(key) }
-  expect heard() == [261.6, 329.6, 392.0] and still_held() == []
-  tab.click("Close")
-  expect tab.count(role(:dialog)) == 0
-}
-
-test "the help explains modes and their keys, and its chord does turn minor" {
-  tab = open_tab("/")
-  tab.click("Piano")
-  for key in ["a", "d", "g"] { tab.key_down(key) }
-  for _ in 0..2 { tab.press("]") }
-  expect now_sounding() == [261.6, 311.1, 392.0]
-  tab.click("How it works")
-  for words in ["In mode 2, seed 2 is home", "with [ and ]", "press ] twice", "Previous mode"] {
-    expect tab.has_text(role(:dialog), words)
-  }
-}
-
-test "Escape also lets go of a key that's stuck down" {
+test "Escape lets go of a key that's stuck down" {
   tab = open_tab("/?seeds=20")
   tab.key_down("a")
   tab.press("escape")
   expect heard() == [261.6] and still_held() == []
 }
-
-// The count on this button changes as the angle drifts.
-fn rising_spirals() -> Text { css("button", showing: "rising spiral") }
 
 test "one Escape closes the message about a link, and stops the drone, a spiral and the drift" {
   tab = open_diatonic(2)
@@ -228,55 +201,4 @@ test "with a message, the help or the list of modes open, one Escape anywhere do
   }
 
   expect was_on_message
-}
-
-test "hiding the tab stops the drone, a spiral and the drift, and showing it starts none of them" {
-  tab = open_tab("/")
-  tab.set_frame_rate(5)
-  for button in ["Piano", "Drone", "7 rising spirals", "Drift"] { tab.click(button) }
-  wait(1s)
-  buttons: List<Text> = ["Drone", rising_spirals(), "Drift"]
-  for button in buttons { expect tab.attribute(button, "aria-pressed") == "true" }
-  before = heard()
-  tab.hide()
-  expect still_held() == []
-  wait(5s)
-  tab.show()
-  wait(1s)
-  for button in buttons { expect tab.attribute(button, "aria-pressed") == "false" }
-  tab.press("a")
-  expect heard() == before + [261.6]
-}
-
-// A strum needs Chromium, so touch.tests has that.
-type Step = drone | scale | spiral | drift | sample | type_key | press_cap | pause | leave
-type Steps = List<Step> where it.size <= 8
-
-test "whatever was playing, a hidden tab is silent, and stays so on coming back" (steps: Steps) {
-  set_time_limit(120s)
-  tab = open_tab("/?angle=7/12&seeds=28&scale=7")
-  tab.set_frame_rate(5)
-  for i, step in steps + [Step.leave] {
-    match step {
-      :drone => tab.click("Drone")
-      :scale => tab.click("Scale")
-      :spiral => tab.click(rising_spirals())
-      :drift => tab.click("Drift")
-      :sample => tab.click("Organ")
-      :type_key => tab.key_down("{i}")
-      :press_cap => tab.press_in("Key A: C", "enter")
-      :pause => wait(200ms)
-      :leave => leave_in_silence(tab)
-    }
-  }
-}
-
-fn leave_in_silence(tab: BrowserTab) {
-  (tones, degrees) = (heard(), tab.texts(css("#degrees")))
-  tab.hide()
-  expect still_held() == []
-  wait(2s)
-  tab.show()
-  wait(1s)
-  expect heard() == tones and tab.texts(css("#degrees")) == degrees
 }

@@ -58,7 +58,7 @@ test "a strum along a spiral sounds its seeds, and not the faint spokes that it 
   expect heard() == [279.3, 272.1, 265.1, 516.5, 503.1, 490.1]
 }
 
-test "so does one in another mode" {
+test "in mode 4, a strum along a spiral sounds its seeds, and not the faint spokes" {
   tab = open_tab("/?angle=31/53&seeds=233&scale=7&mode=4")
   strum(tab, Head(Angle(31, 53), 233).turned_to(3), [61, 90, 119, 148, 177, 206])
   expect heard() == [331.1, 322.5, 314.2, 306.1, 298.2, 290.5]

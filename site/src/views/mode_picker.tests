@@ -11,7 +11,7 @@ fn go_to(tab: BrowserTab, mode: Str) {
   tab.click("Mode {mode}")
 }
 
-test "the buttons step once for a click or a key, and wrap round" {
+test "the mode's buttons step once for a click or a key, and wrap round" {
   tab = open_diatonic(7)
   tab.click("Next mode")
   expect shown_mode(tab) == ["Mode 1 of 7", "Lydian"]
@@ -21,7 +21,7 @@ test "the buttons step once for a click or a key, and wrap round" {
   expect shown_mode(tab) == ["Mode 6 of 7", "Phrygian"] and heard() == []
 }
 
-test "a tap steps once, even while another finger holds a note, and scrolling doesn't" {
+test "a tap steps the mode once, even while another finger holds a note, and scrolling doesn't" {
   tab = open_diatonic(2)
   tab.resize(390, 900)
   tab.tap("Next mode")
@@ -116,7 +116,7 @@ test "mode 200 of 377 is one pick away, and goes into the link" {
   expect (tab.copied() else "").ends_with("/?angle=377/987&seeds=400&scale=377&mode=200")
 }
 
-test "its link opens the head turned that far, and the list opens at that mode" {
+test "a link to mode 200 of 377 opens the head turned that far, and the list opens at that mode" {
   set_time_limit(120s)
   tab = open_tab("/?angle=377/987&seeds=400&scale=377&mode=200")
   press_flower(tab, -0.7, -9.9)
@@ -126,7 +126,7 @@ test "its link opens the head turned that far, and the list opens at that mode" 
   expect tab.bounding_box("Mode 200").overlaps(tab.bounding_box(css(".options")))
 }
 
-test "with the list open, all the keys still work, and Escape stops everything" {
+test "with the list of modes open, all the keys still work, and Escape stops everything" {
   tab = open_diatonic(2)
   for target in [Text("Drone"), css("#mode")] { tab.click(target) }
   tab.focus(each(Text("Mode 2 Major"), css(".options"), css("#mode")))
@@ -136,7 +136,7 @@ test "with the list open, all the keys still work, and Escape stops everything" 
   expect now_sounding() == [] and tab.count(css(".options")) == 0
 }
 
-test "on a phone, either way up, the controls are large enough and the list stays in the window" {
+test "on a phone, either way up, the mode's controls are large enough and the list is in view" {
   set_time_limit(120s)
   tab = open_tab("/?angle=1/400&seeds=400&scale=399&mode=399")
   for (width, height) in [(320, 568), (390, 844), (568, 320), (844, 390)] {
@@ -162,7 +162,7 @@ test "on a small phone, no mode's name moves the buttons or the keys" {
   }
 }
 
-test "the list fills its popover" {
+test "the list of modes fills its popover" {
   tab = open_diatonic(1)
   tab.click(css("#mode"))
   (popover, list) = (tab.bounding_box(role(:dialog)), tab.bounding_box(css(".options")))

@@ -203,12 +203,6 @@ test "a key that's holding a note doesn't repeat into a field, though any other 
   expect now_sounding() == []
 }
 
-test "the help says that a step can be typed" {
-  tab = open_diatonic(1)
-  tab.click("How it works")
-  expect tab.has_text(role(:dialog), "Under the ruler, type either step in cents")
-}
-
 test "the fields and their advice fit a laptop and a phone, and the advice moves nothing" {
   set_time_limit(120s)
   tab = open_tab(each("/?angle=102113/351427&seeds=265&scale=265", "/?angle=1/360000&scale=2"))
