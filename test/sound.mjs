@@ -55,6 +55,20 @@ test("a held major chord glides to minor over the drone, and nothing sounds agai
   assert.equal(await started(), before)
 })
 
+// A page test puts its fingers down one at a time.
+test("two fingers that leave a field together play the typed step, and both let go", async t => {
+  const tab = await openTab(t, "angle=7/12&seeds=24&scale=7&mode=2")
+  await tab.chooseVoice("Organ")
+  await tab.run(() => document.querySelector("#steps .large input").select())
+  await tab.send("Input.insertText", { text: "220" })
+  const [onSeedFour, onSeedSix] = [await tab.onFlower(81.3, -47), await tab.onFlower(101.9, 58.8)]
+  await tab.finger("touchStart", { ...onSeedFour, id: 1 }, { ...onSeedSix, id: 2 })
+  await tab.expectNotes([297.077, 337.332])
+  assert.notEqual(await tab.run(() => document.activeElement.tagName), "INPUT")
+  await tab.finger("touchEnd")
+  await tab.expectSilence(fadeSeconds.Organ)
+})
+
 test("a flurry of notes leaves only twenty ringing, and those stop too", async t => {
   const tab = await openTab(t, pentatonic)
   await tab.click("Chime")

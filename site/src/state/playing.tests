@@ -1,5 +1,5 @@
 import test_tabs { css, open_tab, wait }
-import ../helpers { Silent, flower, heard, now_sounding, open_diatonic, steps, typed }
+import ../helpers { Silent, angle_field, flower, heard, now_sounding, open_diatonic, steps, typed }
 
 with test_tabs, Speaker = Silent {}
 
@@ -32,6 +32,17 @@ test "held notes bend round home as the angle turns, even after they've glided" 
   tab.press("]")
   tab.type("Angle", "207000")
   expect heard() == [261.6, 370.0] and now_sounding() == [261.6, 351.3]
+}
+
+test "a held note jumps an octave as its seed passes home, and jumps back, all in one tone" {
+  tab = open_tab("/?angle=599/1000&seeds=24&scale=7&mode=2")
+  tab.key_down("j")
+  for (arrow, presses, hertz) in [("right", 35, 523.2), ("right", 2, 261.7), ("left", 37, 521.4)] {
+    for _ in 0..presses { tab.press(arrow) }
+    expect now_sounding() == [hertz]
+  }
+
+  expect heard() == [521.4] and tab.value(angle_field) == "599/1000"
 }
 
 test "held notes are let go if the seeds, the count or the angle move home, but not the drone" {

@@ -1,4 +1,4 @@
-import test_tabs { open_tab, role }
+import test_tabs { css, open_tab, role }
 import ../helpers { Silent, heard, now_sounding, open_diatonic, still_held }
 import ../sound/speaker { Speaker }
 
@@ -32,4 +32,20 @@ test "the help says that a step can be typed" {
   tab = open_diatonic(1)
   tab.click("How it works")
   expect tab.has_text(role(:dialog), "Under the ruler, type either step in cents")
+}
+
+test "the help lists each command with its key" {
+  tab = open_diatonic(2)
+  tab.click("How it works")
+  expect tab.texts(css("dt, dd")).chunks(2).map(row => row.join(": ")) == [
+    "Narrow the angle: ←",
+    "Widen the angle: →",
+    "Move the typing keys lower: ↓",
+    "Move the typing keys higher: ↑",
+    "Play the next seed counterclockwise: Shift ←",
+    "Play the next seed clockwise: Shift →",
+    "Stop everything: Esc",
+    "Previous mode: [",
+    "Next mode: ]",
+  ]
 }
