@@ -60,7 +60,7 @@ fn escape_on(key: KeyboardEvent) {
   // An input method uses Escape to drop what it's composing.
   if key.key != "Escape" or key.is_composing { return }
   hush()
-  fields.reset()
+  fields.drop_drafts()
 }
 
 pub fn hush() {

@@ -1,13 +1,13 @@
-form, .slider-row {
+.fraction, .slider-row {
   display: flex;
   flex-direction: row;
   align-items: center;
   gap: 0.5rem;
 }
 
-form { color: var(--muted-foreground) }
+.fraction { color: var(--muted-foreground) }
 
-form input {
+.fraction :global(input) {
   width: 8.5rem;
   color: var(--foreground);
   text-align: center;
@@ -18,9 +18,9 @@ form input {
 
 /* Advice takes the story's place, so that nothing moves out from under a click when it appears. */
 .panel { position: relative }
-.panel:has([role="alert"]) #story { visibility: hidden }
+.panel:has(.advice) #story { visibility: hidden }
 
-[role="alert"] {
+.advice {
   position: absolute;
   grid-row: 4;
   top: 0;

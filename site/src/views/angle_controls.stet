@@ -1,12 +1,12 @@
 // The controls that set the angle.
 import icons { Icon }
-import ../rules/angle { Angle, Mistake, ticks_per_turn }
+import ../rules/angle { Angle, ticks_per_turn }
 import ../rules/note { cents }
 import ../rules/preset { Preset, story }
 import ../state/commands
 import ../state/drift
-import ../state/fields
 import ../state/tuning
+import ./text_field { Advice, TextField }
 
 const slider_step = 100
 
@@ -14,7 +14,15 @@ pub view AngleControls() {
   <section class="panel" aria-label="Angle between seeds">
     <header>
       <h2>"Angle " <b id="degrees" tabindex="-1">{tuning.angle.degrees_text()}</b></h2>
-      <FractionField/>
+      <TextField
+        class="fraction"
+        field={:angle}
+        figure={tuning.angle.fraction_text()}
+        label="Fraction of a turn"
+        after="of a turn"
+        exit_to="degrees"
+      />
+      <Advice class="advice" field={:angle}/>
     </header>
     <Slider/>
     <Presets/>
@@ -64,50 +72,4 @@ view Presets() {
       "Each seed is {@interval}¢ past the last. A piano's keys are 100¢ apart."
     }
   </p>
-}
-
-view FractionField() {
-  var draft = tuning.angle.fraction_text()
-  var mistake: Mistake? = none
-
-  fn show_angle() {
-    @draft = tuning.angle.fraction_text()
-    @mistake = none
-  }
-
-  fn apply() {
-    typed = Angle.parse(@draft) catch problem {
-      @mistake = problem
-      return
-    }
-
-    tuning.set_angle(typed)
-    show_angle()
-  }
-
-  // The typing keys can't play while this field has the focus, and a slider would keep ← and →. So
-  // the focus goes to the angle's figure, which takes no keys.
-  fn submit() {
-    apply()
-    if @mistake is none { Window.focus("degrees") }
-  }
-
-  task follow_angle {
-    restart on tuning.angle, fields.reset_count
-
-    show_angle()
-  }
-
-  <form on.submit={submit()}>
-    <input
-      aria-label="Fraction of a turn"
-      aria-invalid={@mistake is not none}
-      autocomplete="off"
-      value={edit @draft}
-      on.focus={drift.stop()}
-      on.change={apply()}
-    />
-    <span>"of a turn"</span>
-  </form>
-  if @mistake is some(mistake) { <p class="danger" role="alert">{mistake.advice}</p> }
 }

@@ -19,7 +19,7 @@ form {
   white-space: nowrap;
 }
 
-input {
+form :global(input) {
   width: calc(clamp(5, var(--characters), 9) * 1ch + 0.6rem);
   height: var(--step-field);
   min-height: 0;
@@ -40,7 +40,7 @@ input {
 }
 
 /* Advice covers the ruler's piano, so that nothing moves out from under a click when it appears. */
-[role="alert"] {
+.advice {
   position: absolute;
   inset: auto 0 calc(100% + 0.2rem);
   z-index: 1;
