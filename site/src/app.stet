@@ -61,6 +61,8 @@ view Page() {
     class="page dark"
     on.mount={commands.listen_for_escape()}
     on.keydown={
+      typing.let_go_if_meta_is_down(event)
+      typing.keep_held_key_from_typing(event)
       commands.press(event)
       typing.press(event)
     }

@@ -1,7 +1,7 @@
 import test_tabs { css, open_tab, role, wait }
 import ../helpers {
-  Silent, angle_field, control_count, enter, heard, large_field, open_diatonic, small_field,
-  still_held,
+  Silent, angle_field, control_count, enter, heard, large_field, open_diatonic, settled_address,
+  small_field, still_held, typed,
 }
 import ../sound/speaker { Speaker }
 
@@ -201,4 +201,56 @@ test "with a message, the help or the list of modes open, one Escape anywhere do
   }
 
   expect was_on_message
+}
+
+test "] three times turns major to minor in silence, and [ keeps a move made with ↑" {
+  tab = open_diatonic(2)
+  expect typed(tab, "]]]") == []
+  expect typed(tab, "asdfghjk") == [261.6, 293.7, 311.1, 349.2, 392.0, 415.3, 466.2, 523.3]
+  tab.press("up")
+  expect typed(tab, "[a") == [523.3]
+}
+
+test "[ and ] wrap round, and step from the mode in use" {
+  tab = open_diatonic(7)
+  tab.press("]")
+  expect settled_address(tab) == "/?angle=7/12&seeds=24&scale=7"
+  tab.press("[")
+  expect settled_address(tab) == "/?angle=7/12&seeds=24&scale=7&mode=7"
+  tab.type("Seeds", "5")
+  tab.press("[")
+  expect settled_address(tab) == "/?angle=7/12&seeds=5&scale=7&mode=4"
+}
+
+test "] goes by position, steps once while it's held, and leaves a browser's shortcuts alone" {
+  tab = open_diatonic(1)
+  for key in ["ctrl+]", "alt+]", "meta+]", "shift+]"] { tab.press(key) }
+  tab.key_down("]")
+  tab.key_repeat("]")
+  expect settled_address(tab).ends_with("&mode=3")
+}
+
+test "] does nothing with no scale" {
+  tab = open_tab("/?angle=1/2&seeds=8&mode=2")
+  tab.press("]")
+  expect settled_address(tab) == "/?angle=1/2&seeds=8&mode=2"
+}
+
+test "] leaves the mode alone in the angle's field, and in the help" {
+  tab = open_diatonic(2)
+  tab.click(each(angle_field, "How it works"))
+  tab.press("]")
+  expect settled_address(tab).ends_with("&mode=2")
+}
+
+test "changing the mode stops neither a drift nor the scale that's playing" {
+  tab = open_diatonic(3)
+  tab.set_frame_rate(5)
+  for button in ["Drift", "Scale"] { tab.click(button) }
+  wait(100ms)
+  tab.press("]")
+  expect heard() == [261.6]
+  wait(600ms)
+  for button in ["Drift", "Scale"] { expect tab.attribute(button, "aria-pressed") == "true" }
+  expect heard().size == 3 and tab.has_text(css("#readout strong"), "E♭")
 }

@@ -1,4 +1,4 @@
-// Plays the chosen scale from the typing keys, and steps through its modes.
+// Plays the chosen scale from the typing keys.
 import ../rules/layout as layouts { Layout, Place }
 import ../rules/note { Note }
 import ./playing
@@ -23,28 +23,26 @@ pub fn shift_by(rows: Int) {
   if can_shift_by(rows) { @shift += rows }
 }
 
-// These are the two keys to the right of P.
-table mode_steps(code: Str) -> Int? {
-  "BracketLeft"  => -1
-  "BracketRight" => 1
-  else           => none
+// A text field keeps its keys, and so do the browser's own shortcuts.
+pub fn is_for_playing(event: KeyEvent) -> Bool {
+  not (event.in_text_field or event.ctrl or event.alt or event.meta)
 }
 
 pub fn press(event: KeyEvent) {
-  // A Mac doesn't report keys that come up while Command is down.
-  if event.meta { playing.let_go_of_all() }
-
-  // The keys of a chord that's still held shouldn't type into a field.
-  if event.repeat and playing.note_of(:typing(event.code)) is not none { event.prevent_default() }
-  if event.in_text_field or event.ctrl or event.alt or event.meta { return }
-  if mode_steps(event.code) is some(steps) {
-    event.prevent_default()
-    if not event.repeat { playing.step_mode(steps) }
-  }
-
+  if not is_for_playing(event) { return }
   place = layouts.place_of(event.code) else return
   event.prevent_default()
   if not event.repeat and note_at(place) is some(note) { playing.hold(:typing(event.code), note) }
 }
 
 pub fn release(event: KeyEvent) { playing.let_go(:typing(event.code)) }
+
+// The keys of a chord that's still held shouldn't repeat into a field.
+pub fn keep_held_key_from_typing(event: KeyEvent) {
+  if event.repeat and playing.note_of(:typing(event.code)) is not none { event.prevent_default() }
+}
+
+// A Mac doesn't report keys that come up while its Command key is down.
+pub fn let_go_if_meta_is_down(event: KeyEvent) {
+  if event.meta { playing.let_go_of_all() }
+}

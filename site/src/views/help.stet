@@ -1,14 +1,8 @@
-// Explains the idea, and lists the shortcuts.
+// Explains the idea, and lists the commands.
 import icons { Icon }
 import widgets/dialog
-import widgets/shortcuts { Command }
+import widgets/shortcuts
 import ../state/commands
-
-// These are only listed here. They go by position, so typing.stet hears them.
-const mode_keys: List<Command<Int>> = [
-  Command { id: -1, label: "Previous mode", keys: "[" },
-  Command { id: 1, label: "Next mode", keys: "]" },
-]
 
 pub view Help() {
   var is_open = false
@@ -26,7 +20,6 @@ pub view Help() {
       </header>
       <Explanation/>
       <shortcuts.Sheet commands={commands.all}/>
-      <shortcuts.Sheet commands={mode_keys}/>
     </dialog.Dialog>
   }
 }

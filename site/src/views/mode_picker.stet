@@ -19,6 +19,8 @@ pub view ModePicker(scale: Scale) {
         </span>
         <Icon name={icons.chevron_down}/>
       }
+      // A click between the buttons has to give this list the focus, and not the popover round it,
+      // or Page Up and Home would no longer scroll it.
       <div class="options" class.named={@name is not none} tabindex="-1">
         for mode in 1..=scale.size() {
           <Option

@@ -126,6 +126,18 @@ test "a link to mode 200 of 377 opens the head turned that far, and the list ope
   expect tab.bounding_box("Mode 200").overlaps(tab.bounding_box(css(".options")))
 }
 
+test "after a click between the modes, the keyboard still scrolls their list" {
+  tab = open_tab("/?angle=1/100&seeds=99&scale=99&mode=99")
+  tab.click(css("#mode"))
+  list = tab.bounding_box(css(".options"))
+  expect not tab.bounding_box("Mode 1").overlaps(list)
+  tab.point_at(css(".options"), 3.0, 40.0)
+  tab.pointer_down()
+  tab.pointer_up()
+  tab.press("home")
+  expect tab.bounding_box("Mode 1").overlaps(list)
+}
+
 test "with the list of modes open, all the keys still work, and Escape stops everything" {
   tab = open_diatonic(2)
   for target in [Text("Drone"), css("#mode")] { tab.click(target) }
