@@ -72,5 +72,6 @@ pub fn leave() {
   input.blur()
 
   // The field's handler runs during the first wait, and the tasks that follow it in the second.
+  // Unlike a sleep or a frame, these waits let no input in, and touch.stet relies on that.
   for _ in 0..2 { await next_draw() }
 }

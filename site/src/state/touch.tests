@@ -310,6 +310,16 @@ test "after a turn, a finger may slide about on what's beneath it, and tremble a
   expect heard().size == 1 and still_held() == heard()
 }
 
+test "a change of seed count isn't a turn, so the least move sounds what it has brought" {
+  // Seed 2 is at three o'clock. With fewer seeds, its spoke is wide enough to reach the finger.
+  tab = open_head("1/4", 400)
+  press_flower(tab, 200.0, 30.0)
+  tab.type("Seeds", "24")
+  expect heard() == []
+  tab.point_at(flower(), 200.0 + pixel_of(tab), 30.0)
+  expect heard() == [311.1]
+}
+
 test "on a still head, a move of one pixel is enough to strum" {
   // The petal for C ends 13.5° from the top.
   tab = open_diatonic(2)
