@@ -49,7 +49,10 @@ task hush_when_hidden {
 // Browsers limit how often the address may change, so this waits for a drag to pause. A drift never
 // pauses, so only its start and its end count as changes.
 task keep_in_address {
-  restart on drift.still_angle, tuning.seed_count, tuning.setting.scale_size, tuning.setting.mode
+  restart on drift.still_angle,
+    tuning.seed_count,
+    tuning.setting.picked_size,
+    tuning.setting.picked_mode
 
   await sleep(300ms)
   address.show(tuning.setting)

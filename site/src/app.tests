@@ -37,7 +37,7 @@ test "a phone held sideways shows the whole flower at once, and nothing overlaps
     expect box.y >= 0.0 and box.y + box.height <= F64(height)
 
     // The row of counts juts out of its panel on purpose, to leave room for a focus ring.
-    expect not tab.overflows_horizontally(css("html, .panel:not(:has(.counts)), .chosen"))
+    expect not tab.overflows_horizontally(css("html, .panel:not(:has(.counts)), .in-use"))
 
     // A press is only placed rightly if the picture fills its element.
     expect box.width == box.height and box.height > 0.65 * F64(height)

@@ -9,15 +9,15 @@ pub type Mode = SeedCount
 
 pub fn home_of(mode: Mode) -> Int { mode - 1 }
 
-// Chooses the mode to play: the wanted one, or a stand-in if the scale has too few notes for that.
-pub fn mode_in_use(wanted: Mode, scale_size: SeedCount?) -> Mode {
+// The mode to play: the picked one, or a stand-in if the scale has too few notes for that.
+pub fn mode_in_use(picked: Mode, scale_size: SeedCount?) -> Mode {
   claim if scale_size is some(size) {
-    result == if wanted <= size { wanted } else { size }
+    result == if picked <= size { picked } else { size }
   } else {
     result == 1
   }
 
-  min(wanted, scale_size else 1)
+  min(picked, scale_size else 1)
 }
 
 pub fn in_mode(scale: Scale, mode: Mode) -> Scale {

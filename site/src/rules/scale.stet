@@ -131,21 +131,21 @@ pub fn two_step_counts(angle: Angle, limit: SeedCount) -> List<SeedCount> {
   counts
 }
 
-// Chooses the scale to play: the wanted one, or a stand-in if that's out of reach.
-pub fn nearest_count(offered: [SeedCount], seed_count: SeedCount, wanted: SeedCount) -> SeedCount? {
+// The size of the scale to play: the picked one, or a stand-in if that's out of reach.
+pub fn nearest_count(offered: [SeedCount], seed_count: SeedCount, picked: SeedCount) -> SeedCount? {
   // Of those that the head has enough seeds for, it's the nearest, and the smaller wins a tie.
-  claim if result is some(chosen) {
+  claim if result is some(in_use) {
     every other in offered {
       other > seed_count
-        or (chosen - wanted).abs() < (other - wanted).abs()
-        or ((chosen - wanted).abs() == (other - wanted).abs() and chosen <= other)
+        or (in_use - picked).abs() < (other - picked).abs()
+        or ((in_use - picked).abs() == (other - picked).abs() and in_use <= other)
     }
   }
 
   // The player never gets a scale that isn't there, loses one that is, or needlessly has none.
-  claim if result is some(chosen) { offered.has(chosen) and chosen <= seed_count }
-  claim if offered.has(wanted) and wanted <= seed_count { result == wanted }
+  claim if result is some(in_use) { offered.has(in_use) and in_use <= seed_count }
+  claim if offered.has(picked) and picked <= seed_count { result == picked }
   claim (result is none) == every count in offered { count > seed_count }
 
-  offered.filter(count => count <= seed_count).min_by(count => ((count - wanted).abs(), count))
+  offered.filter(count => count <= seed_count).min_by(count => ((count - picked).abs(), count))
 }

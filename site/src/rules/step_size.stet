@@ -48,7 +48,12 @@ pub fn resized(scale: Scale, step: Step, size: Cents) -> Scale {
 }
 
 // The player is never left with another scale than the one that they were tuning.
-pub proof fn resized_scale_is_chosen(scale: Scale, step: Step, size: Cents, seed_count: SeedCount) {
+pub proof fn resized_scale_stays_in_use(
+  scale: Scale,
+  step: Step,
+  size: Cents,
+  seed_count: SeedCount,
+) {
   require scale.size() <= seed_count
   claim if resized(scale, step, size) returns tuned {
     offered = two_step_counts(tuned.head.angle, max_seeds)

@@ -14,8 +14,8 @@ pub var arm = 0
 
 pub live family: Family? = tuning.families.first_where(one => @piece == Piece.spirals(one.winding))
 
-pub fn toggle(chosen: Piece) {
-  @piece = if @piece == chosen { none } else { chosen }
+pub fn toggle(picked: Piece) {
+  @piece = if @piece == picked { none } else { picked }
 }
 
 pub fn stop() { @piece = none }

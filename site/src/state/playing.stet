@@ -94,8 +94,8 @@ pub action tap(note: Note) {
   let_go(:tap)
 }
 
-pub fn choose_voice(chosen: Voice) {
-  @voice = chosen
+pub fn pick_voice(picked: Voice) {
+  @voice = picked
   tap(@latest else Note { seed: tuning.home })
 }
 
@@ -120,7 +120,7 @@ pub fn change_mode(mode: Mode) {
   claim Speaker.start never called
 
   from = tuning.scale else return
-  tuning.choose_mode(mode)
+  tuning.pick_mode(mode)
   to = tuning.scale else panic("a scale has all of its modes")
   if @last_played is some(last) and @notes.has(last) {
     @last_played = modes.carried(last, from, to) else last

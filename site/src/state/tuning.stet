@@ -1,4 +1,7 @@
 // What the player has set, and the head and scales that follow from it.
+//
+// A scale or a mode is "picked" if the player asked for it, and "in use" if it's the one that's
+// drawn and played. `scale`, `scale_size` and `mode` are the ones in use.
 import ../rules/angle { Angle }
 import ../rules/disc { Disc }
 import ../rules/head { Head, SeedCount, max_seeds }
@@ -16,16 +19,16 @@ pub var angle = address.setting().angle
 pub var seed_count: SeedCount = address.setting().seed_count
 
 // Scales come and go as the angle turns, so the one in use is whichever is nearest to this size.
-var wanted_size: SeedCount = address.setting().scale_size
+var picked_size: SeedCount = address.setting().picked_size
 
 // This too is kept while a smaller scale has no such mode.
-var wanted_mode: Mode = address.setting().mode
+var picked_mode: Mode = address.setting().picked_mode
 
 pub live setting = Setting {
   angle: @angle,
   seed_count: @seed_count,
-  scale_size: @wanted_size,
-  mode: @wanted_mode,
+  picked_size: @picked_size,
+  picked_mode: @picked_mode,
 }
 
 pub live head = Head(@angle, @seed_count).turned_to(@home)
@@ -34,9 +37,9 @@ pub live families = spirals.families(@head)
 
 pub live two_step_counts = scales.two_step_counts(@angle, max_seeds)
 
-pub live scale_size: SeedCount? = scales.nearest_count(@two_step_counts, @seed_count, @wanted_size)
+pub live scale_size: SeedCount? = scales.nearest_count(@two_step_counts, @seed_count, @picked_size)
 
-pub live mode = modes.mode_in_use(@wanted_mode, @scale_size)
+pub live mode = modes.mode_in_use(@picked_mode, @scale_size)
 pub live home = modes.home_of(@mode)
 
 // The scale is made of the head's innermost seeds.
@@ -61,31 +64,31 @@ pub fn widen() { turn_by(nudge_ticks) }
 
 pub fn set_seed_count(to: SeedCount) { @seed_count = to }
 
-pub fn choose_preset(chosen: Preset) {
-  set_angle(chosen.angle())
-  choose_scale(chosen.size)
-  choose_mode(chosen.mode)
+pub fn pick_preset(preset: Preset) {
+  set_angle(preset.angle())
+  pick_scale(preset.size)
+  pick_mode(preset.mode)
 }
 
-pub fn choose_scale(size: SeedCount) {
-  @wanted_size = size
+pub fn pick_scale(size: SeedCount) {
+  @picked_size = size
   @seed_count = max(@seed_count, size)
 }
 
 // The scale becomes the picked one, since the count that it stood in for may be offered at the new
 // angle.
 pub fn set_step(step: Step, size: Cents) {
-  claim @seed_count == old @seed_count and @wanted_mode == old @wanted_mode
-  claim if fails { @angle == old @angle and @wanted_size == old @wanted_size }
+  claim @seed_count == old @seed_count and @picked_mode == old @picked_mode
+  claim if fails { @angle == old @angle and @picked_size == old @picked_size }
 
   resized = step_size.resized(@scale else return, step, size)
   set_angle(resized.head.angle)
-  @wanted_size = resized.head.seed_count
+  @picked_size = resized.head.seed_count
 }
 
 // This alone would let go of the held notes. `playing.change_mode` brings them along.
-pub fn choose_mode(chosen: Mode) {
-  claim @angle == old @angle and @seed_count == old @seed_count and @wanted_size == old @wanted_size
+pub fn pick_mode(to: Mode) {
+  claim @angle == old @angle and @seed_count == old @seed_count and @picked_size == old @picked_size
 
-  @wanted_mode = chosen
+  @picked_mode = to
 }

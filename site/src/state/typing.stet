@@ -1,4 +1,4 @@
-// Plays the chosen scale from the typing keys.
+// Plays the scale in use from the typing keys.
 import ../rules/layout as layouts { Layout, Place }
 import ../rules/note { Note }
 import ./playing

@@ -60,7 +60,7 @@ view Presets() {
 
   <div class="choices" role="group" aria-label="Angles to try">
     for one in Preset.all {
-      <button class="choice" aria-pressed={@current == one} on.click={tuning.choose_preset(one)}>
+      <button class="choice" aria-pressed={@current == one} on.click={tuning.pick_preset(one)}>
         {one.label}
       </button>
     }

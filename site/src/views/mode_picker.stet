@@ -53,13 +53,13 @@ view StepButton(label: Str, steps: Int) {
 
 view Option(mode: Mode, name: Str?) {
   live suffix = if name is some(known) { " {known}" } else { "" }
-  live is_chosen = mode == tuning.mode
+  live is_in_use = mode == tuning.mode
 
   <button
     class="choice"
     aria-label="Mode {mode}{@suffix}"
-    aria-pressed={@is_chosen}
-    autofocus={@is_chosen}
+    aria-pressed={@is_in_use}
+    autofocus={@is_in_use}
     on.click={
       playing.change_mode(mode)
       menus.close_popover()

@@ -16,7 +16,7 @@
   padding: 0;
 }
 
-.chosen { min-height: calc(4.65rem + var(--mode-button) + var(--step-field)) }
+.in-use { min-height: calc(4.65rem + var(--mode-button) + var(--step-field)) }
 
 .ungrown {
   background: none;

@@ -1,4 +1,4 @@
-// Offers the two-step scales, and describes the one that's chosen.
+// Offers the two-step scales, and describes the one that's in use.
 import ../rules/head { SeedCount }
 import ../state/drift
 import ../state/tuning
@@ -7,7 +7,7 @@ import ./ruler { Ruler }
 import ./steps { Steps }
 
 const count_width = 40
-const counts_before_chosen = 6
+const counts_to_the_left = 6
 
 pub view ScalePicker() {
   <section class="panel" aria-label="Two-step scales">
@@ -19,7 +19,7 @@ pub view ScalePicker() {
       <p>"Seed counts with just two sizes of gap"</p>
     </header>
     <Counts/>
-    <div class="chosen">
+    <div class="in-use">
       if tuning.scale is some(scale) {
         <ModePicker scale={scale}/>
         <Ruler scale={scale}/>
@@ -35,22 +35,22 @@ pub view ScalePicker() {
 
 // An angle may have hundreds of these, so they scroll.
 view Counts() {
-  live chosen_index = tuning.two_step_counts.find_where(count => tuning.scale_size == count)
+  live index_in_use = tuning.two_step_counts.find_where(count => tuning.scale_size == count)
 
   // A count that's clicked is in view already, and shouldn't move out from under the pointer.
   var was_clicked = false
 
-  fn choose(count: SeedCount) {
+  fn pick(count: SeedCount) {
     @was_clicked = tuning.scale_size != count
-    tuning.choose_scale(count)
+    tuning.pick_scale(count)
   }
 
-  task show_chosen {
-    restart on drift.still_angle, @chosen_index
+  task show_count_in_use {
+    restart on drift.still_angle, @index_in_use
 
     if replace(edit @was_clicked, false) { return }
-    index = @chosen_index else return
-    Window.scroll("counts", max(index - counts_before_chosen, 0) * count_width, 0)
+    index = @index_in_use else return
+    Window.scroll("counts", max(index - counts_to_the_left, 0) * count_width, 0)
   }
 
   <div id="counts" class="counts" style.grid-auto-columns="{count_width}px">
@@ -60,7 +60,7 @@ view Counts() {
         class.ungrown={count > tuning.seed_count}
         aria-label="Scale of {count} notes"
         aria-pressed={tuning.scale_size == count}
-        on.click={choose(count)}
+        on.click={pick(count)}
       >
         {count}
       </button>

@@ -6,7 +6,7 @@ import ../state/playing
 pub view SoundControls() {
   <div class="segmented" role="group" aria-label="Voice">
     for voice in Voice.all {
-      <button aria-pressed={playing.voice == voice} on.click={playing.choose_voice(voice)}>
+      <button aria-pressed={playing.voice == voice} on.click={playing.pick_voice(voice)}>
         {voice.label}
       </button>
     }

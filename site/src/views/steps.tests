@@ -136,8 +136,8 @@ test "going into either field stops a drift" {
 }
 
 test "with no scale, there are no fields" {
-  expect open_diatonic(1).count(css(".chosen input")) == 2
-  expect open_tab("/?angle=1/2").count(css(".chosen input")) == 0
+  expect open_diatonic(1).count(css(".in-use input")) == 2
+  expect open_tab("/?angle=1/2").count(css(".in-use input")) == 0
 }
 
 test "leaving a field accepts its text, unless that's the figure or Escape has put it back" {
