@@ -26,9 +26,9 @@ pub fn Angle.new(share: Int, parts: Parts) -> Angle {
   Angle { share: within_turn / common, parts: parts / common }
 }
 
-// How far round a seed is from the first, in parts of a turn, which is also its pitch above that in
-// parts of an octave. Seeds are numbered from 0, at the center.
-pub fn Angle.pitch(self, seed: Int) -> Int {
+// How far round a seed is from the first, in parts of a turn. Seeds are numbered from 0, at the
+// center. For its pitch, which counts from home, see `Head.pitch`.
+pub fn Angle.parts_from_first(self, seed: Int) -> Int {
   claim 0 <= result < @parts
   claim (seed * @share - result) % @parts == 0
 
@@ -38,7 +38,7 @@ pub fn Angle.pitch(self, seed: Int) -> Int {
 // The first seeds all have different pitches, until every part of the turn has one.
 pub proof fn early_pitches_differ(angle: Angle, earlier: Int, later: Int) {
   require 0 <= earlier < later < angle.parts
-  claim angle.pitch(earlier) != angle.pitch(later)
+  claim angle.parts_from_first(earlier) != angle.parts_from_first(later)
 
   fewer_make_no_whole(angle.share, angle.parts, later - earlier)
 }
@@ -46,15 +46,15 @@ pub proof fn early_pitches_differ(angle: Angle, earlier: Int, later: Int) {
 // From then on, they repeat.
 pub proof fn pitches_repeat(angle: Angle, seed: Int) {
   require 0 <= seed <= ticks_per_turn
-  claim angle.pitch(seed) == angle.pitch(seed % angle.parts)
+  claim angle.parts_from_first(seed) == angle.parts_from_first(seed % angle.parts)
 
   early = seed % angle.parts
   turns = seed / angle.parts * angle.share + early * angle.share / angle.parts
-  division_is_unique(seed * angle.share, angle.parts, turns, angle.pitch(early))
+  division_is_unique(seed * angle.share, angle.parts, turns, angle.parts_from_first(early))
 }
 
 // How far round a seed is from the first, as a share of a turn.
-pub fn Angle.turns_to(self, seed: Int) -> F64 { F64(@pitch(seed)) / F64(@parts) }
+pub fn Angle.turns_from_first(self, seed: Int) -> F64 { F64(@parts_from_first(seed)) / F64(@parts) }
 
 // Rounds to the nearest tick.
 pub fn Angle.ticks(self) -> Int { (2 * @share * ticks_per_turn + @parts) / (2 * @parts) }

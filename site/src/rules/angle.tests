@@ -6,7 +6,7 @@ expect Angle(7, 12).degrees_text() == "210.000°"
 expect Angle(377, 987).degrees_text() == "137.508°"
 
 test "seven twelfths of a turn walks the circle of fifths" {
-  pitches = List.filled_by(13, seed => Angle(7, 12).pitch(seed))
+  pitches = List.filled_by(13, seed => Angle(7, 12).parts_from_first(seed))
   expect pitches == [0, 7, 2, 9, 4, 11, 6, 1, 8, 3, 10, 5, 0]
 }
 

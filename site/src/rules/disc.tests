@@ -39,7 +39,8 @@ test "a spoke is its own key except where it runs under another key's seed" {
   // The spoke of seeds 7 and 151 passes under seed 62, which is 144 from the center.
   angle = Angle(55, 144)
   disc = Disc(Head(angle, 233))
-  found = [72.0, 144.0, 203.0].filter_map(out => disc.key_at(Point.polar(angle.turns_to(7), out)))
+  found =
+    [72.0, 144.0, 203.0].filter_map(out => disc.key_at(Point.polar(angle.turns_from_first(7), out)))
   expect found.map(key => key.first_seed) == [7, 62, 7]
 }
 
@@ -68,6 +69,6 @@ test "a press anywhere on a seed finds its pitch" (share: u32, parts: SeedCount,
     // Where seeds overlap, the point may belong to another.
     distances = disc.places.map(other => point.distance_to(other))
     winner = distances.find(distances.min() else panic("no seeds")) else panic("not listed")
-    expect disc.key_at(point)?.pitch == angle.pitch(winner)
+    expect disc.key_at(point)?.pitch == angle.parts_from_first(winner)
   }
 }

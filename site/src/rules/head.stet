@@ -41,20 +41,21 @@ pub type Head {
   }
 
 spec fn holds(key: Key, angle: Angle, home: Int, seed: Int) -> Bool {
-  key.pitch == above(angle.pitch(seed), angle.pitch(home), angle.parts)
+  key.pitch == above(angle.parts_from_first(seed), angle.parts_from_first(home), angle.parts)
     and key.first_seed <= seed <= key.last_seed
 }
 
-// How far up it is from `root` to `pitch`, going past the octave if need be.
-fn above(pitch: Int, root: Int, parts: Int) -> Int {
-  if pitch >= root { pitch - root } else { pitch - root + parts }
+// How far up it is from `base` to `pitch`, going past the octave if need be.
+fn above(pitch: Int, base: Int, parts: Int) -> Int {
+  if pitch >= base { pitch - base } else { pitch - base + parts }
 }
 
-// A seed's direction in parts of a turn, which is also its pitch above C in parts of an octave.
+// A seed's direction from home in parts of a turn, which is also its pitch above C in parts of an
+// octave.
 pub fn Head.pitch(self, seed: Int) -> Int {
   claim 0 <= result < @angle.parts
 
-  above(@angle.pitch(seed), @angle.pitch(@home), @angle.parts)
+  above(@angle.parts_from_first(seed), @angle.parts_from_first(@home), @angle.parts)
 }
 
 // Home is straight up, and each seed is one angle further round than the last.

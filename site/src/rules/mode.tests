@@ -36,7 +36,7 @@ test "every mode has mode 1's gaps in the same order, and its gold seeds" (
     home = Int(pick) % size
     turned = in_mode(first, home + 1)
     gaps = first.head.gaps()
-    below = first.head.keys.count(key => key.pitch < angle.pitch(home))
+    below = first.head.keys.count(key => key.pitch < angle.parts_from_first(home))
     expect turned.head.gaps() == gaps[below..] + gaps[..below]
     expect turned.note(0).seed == home and turned.note(0).hertz(turned.head) == 261.6256
     for seed in 0..60 { expect turned.has_pitch_of(seed) == first.has_pitch_of(seed) }

@@ -3,7 +3,7 @@ import ./angle { Angle }
 import ./head { Head }
 
 // The home seed is middle C.
-const root_hertz = 261.6256
+const home_hertz = 261.6256
 
 const cents_per_octave = 1200
 
@@ -16,7 +16,7 @@ pub const piano_names: List<Text> = [
 pub data Note { seed: Int, octave: Int = 0 }
 
 pub fn Note.hertz(self, head: Head) -> F64 {
-  root_hertz * (F64(@octave) + head.turns_to(@seed)).exp2()
+  home_hertz * (F64(@octave) + head.turns_to(@seed)).exp2()
 }
 
 // Gives a pitch or a gap, which is in the angle's parts, in hundredths of a piano's semitone.

@@ -83,7 +83,7 @@ proof fn pitch_by_laps(head: Head, seed: Int) {
 proof fn next_pitch(angle: Angle, seed: Int) {
   require 0 <= seed < max_seeds
 
-  spec rise = angle.pitch(seed + 1) - angle.pitch(seed)
+  spec rise = angle.parts_from_first(seed + 1) - angle.parts_from_first(seed)
   claim rise == angle.share or rise == angle.share - angle.parts
 }
 

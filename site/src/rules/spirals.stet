@@ -27,8 +27,10 @@ pub fn families(head: Head) -> List<Family> {
 
 // A straight spoke is all one key, so it doesn't count as a spiral.
 fn family_of(head: Head, arm_count: Int) -> Family? {
-  if head.angle.pitch(arm_count) == 0 { return none }
-  turns = turns_between(0.0, head.angle.turns_to(arm_count))
+  // Along any arm, each seed is as far round from the last as this one is from the first. Counting
+  // from home would give each mode different spirals.
+  if head.angle.parts_from_first(arm_count) == 0 { return none }
+  turns = turns_between(0.0, head.angle.turns_from_first(arm_count))
 
   // The spirals change from the center outward, and are judged toward the rim.
   radius = (0.75 * F64(head.seed_count)).sqrt()

@@ -45,7 +45,7 @@ test "any stroke over a seed's center meets its key" (
   disc = Disc(Head(angle, count))
   for seed in Int(pick) % min(count, 50)..count by 50 {
     met = crossing.seeds_met(disc, disc.places[seed])
-    expect met.any(other => angle.pitch(other) == angle.pitch(seed))
+    expect met.any(other => angle.parts_from_first(other) == angle.parts_from_first(seed))
   }
 }
 
@@ -100,7 +100,7 @@ test "a finger keeps its key anywhere on the lit spoke, unless a seed lies over 
   disc = thicket.disc()
   spokes = disc.head.keys.filter(key => key.first_seed < key.last_seed)
   spoke = spokes[Int(pick) % spokes.size]
-  across = disc.head.angle.turns_to(spoke.first_seed) + 0.25
+  across = disc.head.angle.turns_from_first(spoke.first_seed) + 0.25
   offset = Point.polar(across, 0.25 * disc.spacing * F64(aside) / 128.0)
   from = spot_at(disc, none, disc.places[spoke.first_seed])
   for middle in from.at.path_to(disc.places[spoke.last_seed], 5.0) {

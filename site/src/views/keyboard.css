@@ -30,7 +30,7 @@
   -webkit-user-select: none;
 }
 
-.root { background: #644613 }
+.home-note { background: #644613 }
 .blank { opacity: 0.4 }
 
 .down {

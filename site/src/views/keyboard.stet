@@ -47,7 +47,7 @@ view Cap(place: Place) {
     piano_key = note.nearest_piano_key(tuning.head)
     <button
       class="cap plain"
-      class.root={note.seed == tuning.home}
+      class.home-note={note.seed == tuning.home}
       class.down={playing.is_held(note)}
       tabindex="-1"
       aria-label="Key {place.legend()}: {piano_key.label()}"

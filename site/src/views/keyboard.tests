@@ -22,7 +22,7 @@ test "each key is marked with how far it is from a piano's" {
   tab = open_head("377/987", 5)
   expect tab.texts(css(".caps:nth-child(3) .cap"))[..6]
     == ["A C", "S D −25¢", "D F −42¢", "F F♯ +33¢", "G A +17¢", "H C"]
-  expect tab.texts(css(".caps:nth-child(3) .root")) == ["A C", "H C"]
+  expect tab.texts(css(".caps:nth-child(3) .home-note")) == ["A C", "H C"]
 }
 
 test "a held key sounds once, and stops even if the scale has gone meanwhile" {
@@ -118,7 +118,7 @@ test "the keys, their labels and highlights, and the ruler all go up from home" 
   tab = open_diatonic(2)
   expect typed(tab, "asdfghjk") == [261.6, 293.7, 329.6, 349.2, 392.0, 440.0, 493.9, 523.3]
   expect tab.texts(css(".caps:nth-child(3) .cap"))[..4] == ["A C", "S D", "D E", "F F"]
-  expect tab.texts(css(".caps:nth-child(3) .root")) == ["A C", "K C"]
+  expect tab.texts(css(".caps:nth-child(3) .home-note")) == ["A C", "K C"]
   expect tab.name_of(css(".ruler"))
     == "The steps up from C: large, large, small, large, large, large, small"
   tab.key_down("f")

@@ -5,7 +5,9 @@ import ../rules/point { Point }
 import ../state/tuning
 
 pub view Ring() {
-  live knob_turns = tuning.angle.turns_to(dial.geared_seed(tuning.seed_count))
+  // The dial is geared to how far this seed is from the first. Counted from home, the knob would
+  // slip from under the hand in any mode but 1, and jump when the mode changed.
+  live knob_turns = tuning.angle.turns_from_first(dial.geared_seed(tuning.seed_count))
 
   <g class="ring">
     <circle class="track" r={dial.radius} stroke-width={dial.width}/>

@@ -28,7 +28,7 @@ test "a spoke runs from its first seed to its last" {
 }
 
 // The radius of the first seed, and the width of its spoke.
-fn root_sizes(tab: BrowserTab) -> List<F64> {
+fn first_sizes(tab: BrowserTab) -> List<F64> {
   [(".spoke + .seed", "r"), ("line:first-of-type", "stroke-width")].filter_map(
     ((shape, name)) => tab.attribute(css(shape), name)?.to_float()?.round_to(1)
   )
@@ -36,16 +36,16 @@ fn root_sizes(tab: BrowserTab) -> List<F64> {
 
 test "a crowded head has full-sized seeds, and its spokes are faint until they're played" {
   tab = open_tab("/?angle=55/144&seeds=233")
-  expect tab.count(css(".spoke.faint")) == 89 and root_sizes(tab) == [13.8, 3.6]
+  expect tab.count(css(".spoke.faint")) == 89 and first_sizes(tab) == [13.8, 3.6]
   tab.key_down("a")
-  expect tab.count(css(".spoke.faint")) == 88 and root_sizes(tab) == [13.8, 9.5]
+  expect tab.count(css(".spoke.faint")) == 88 and first_sizes(tab) == [13.8, 9.5]
   expect tab.count(css(".spoke.lit")) == 1
 }
 
 test "the piano's spokes are bold, however many seeds they have" {
   (seeds, size) = each((13, 33.4), (233, 9.5), (400, 7.3))
   tab = open_tab("/?angle=7/12&seeds={seeds}")
-  expect tab.count(css(".spoke.faint")) == 0 and root_sizes(tab) == [size, size]
+  expect tab.count(css(".spoke.faint")) == 0 and first_sizes(tab) == [size, size]
 }
 
 test "the home seed is marked, straight above the center" {
