@@ -1,9 +1,6 @@
 // The angle between one seed and the next. It's a fraction of whole numbers, so that two seeds
 // either have exactly the same pitch or they don't, and no rounding ever decides which.
-import decimal { Unbounded }
-import ./factors {
-  canceling_leaves_lowest_terms, fewer_make_no_whole, is_in_lowest_terms, no_smaller_bottom,
-}
+import ./factors { canceling_leaves_lowest_terms, fewer_make_no_whole, is_in_lowest_terms }
 
 // The sliders and the dial move in ticks, which are thousandths of a degree.
 pub const ticks_per_degree = 1000
@@ -167,61 +164,4 @@ pub fn Angle.fraction_text(self) -> Text { "{@share}/{@parts}" }
 
 pub fn Angle.degrees_text(self) -> Text {
   "{@ticks() / ticks_per_degree}.{(@ticks() % ticks_per_degree).zero_pad(3)}°"
-}
-
-pub table Mistake | advice: Str {
-  unreadable      | "Type a fraction (7/12), a share of a turn (0.25) or degrees (137.5°)."
-  parts           | "The bottom of the fraction has to be from 1 to 360,000."
-  beyond_a_turn   | "The angle has to be from nothing up to one full turn."
-}
-
-// Reads a fraction such as "7/12", a share of a turn such as "0.25", or degrees such as "137.5".
-pub fn Angle.parse(text: Str) -> Angle {
-  (top, rest) = text.cut('/')
-  bottom = rest else return parse_number(text.trim())
-  share = top.trim().to_int() else fail Mistake.unreadable
-  number = bottom.trim().to_int() else fail Mistake.unreadable
-  parts = Parts.of(number) else fail Mistake.parts
-  if share < 0 or share > parts { fail Mistake.beyond_a_turn }
-  Angle(share, parts)
-}
-
-fn parse_number(text: Str) -> Angle {
-  value = (text.strip_suffix("°") else text).trim().to_float() else fail Mistake.unreadable
-  share = read_share(text) else return from_degrees(value)
-  if share.to<Share>() is some(digits) and exact_angle(digits.units) is some(angle) { return angle }
-  from_degrees(360.0 * value)
-}
-
-// A share of a turn is a bare number from 0 up to, but not including, 1.
-fn read_share(text: Str) -> Unbounded? {
-  number = try Unbounded.read(text)
-  if number.is_negative or number.compare(Unbounded.of_int(1)) >= 0 { none } else { number }
-}
-
-// Of the decimals that fit in Parts, 1/262,144 has the most places.
-type Share = Decimal(18)
-const units_per_turn = 1_000_000_000_000_000_000
-
-fn exact_angle(units: Int) -> Angle? {
-  require 0 <= units < units_per_turn
-  claim if result is some(angle) { angle.share * units_per_turn == units * angle.parts }
-
-  common = units.gcd(units_per_turn)
-  Angle(units / common, try Parts.of(units_per_turn / common))
-}
-
-// A share has an exact angle if it equals any fraction that fits.
-pub proof fn fitting_share_is_exact(units: Int, share: Int, parts: Parts) {
-  require 0 <= share < parts and share * units_per_turn == units * parts
-  claim exact_angle(units) is not none
-
-  common = units.gcd(units_per_turn)
-  canceling_leaves_lowest_terms(units, units_per_turn, common)
-  no_smaller_bottom(units, units_per_turn, common, share, parts)
-}
-
-fn from_degrees(degrees: F64) -> Angle {
-  if not (0.0 <= degrees <= 360.0) { fail Mistake.beyond_a_turn }
-  Angle.from_ticks((degrees * F64(ticks_per_degree)).round().to_int_clamped())
 }

@@ -1,8 +1,9 @@
 import ./mode { in_mode }
 import ./scale as scales
+import ./typed_angle
 
 fn scale_at(fraction: Str, size: Int) -> Scale {
-  Scale.of(Head(Angle.parse(fraction), size)) else panic("it has two steps")
+  Scale.of(Head(typed_angle.parse(fraction), size)) else panic("it has two steps")
 }
 
 // The new angle, or the advice.

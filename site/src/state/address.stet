@@ -4,6 +4,7 @@ import ../rules/angle { Angle }
 import ../rules/head { SeedCount }
 import ../rules/mode { Mode }
 import ../rules/preset { Preset }
+import ../rules/typed_angle
 
 const usual_seed_count = 233
 
@@ -13,7 +14,7 @@ pub data Setting { angle: Angle, seed_count: SeedCount, picked_size: SeedCount, 
 // Anything that's missing or makes no sense is as it is in a real sunflower.
 pub fn setting() -> Setting {
   Setting {
-    angle: Angle.parse(router.query("angle") else "") catch _ { Preset.sunflower.angle() },
+    angle: typed_angle.parse(router.query("angle") else "") catch _ { Preset.sunflower.angle() },
     seed_count: count_named("seeds") else usual_seed_count,
     picked_size: count_named("scale") else Preset.sunflower.size,
     picked_mode: count_named("mode") else 1,

@@ -1,9 +1,9 @@
 // What's been typed in the three text fields, and when that's accepted, refused or dropped.
 // text_field.stet draws each of them.
 import browser
-import ../rules/angle { Angle }
 import ../rules/scale { Step }
 import ../rules/step_size
+import ../rules/typed_angle
 import ./tuning
 
 pub type Field = angle | step(Step)
@@ -40,7 +40,7 @@ pub fn submit(field: Field) {
 // Returns advice if the text is refused.
 fn tune_or_advise(field: Field, text: Str) -> Text? {
   match field {
-    :angle => tuning.set_angle(Angle.parse(text)) catch refusal { return refusal.advice }
+    :angle => tuning.set_angle(typed_angle.parse(text)) catch refusal { return refusal.advice }
     :step(step) => tuning.set_step(step, step_size.parse(text)) catch refusal {
       return refusal.advice(step)
     }

@@ -8,6 +8,7 @@ import ../rules/angle { Angle }
 import ../rules/disc { Disc }
 import ../rules/head { Head }
 import ../rules/note { Note }
+import ../rules/typed_angle
 import ../sound/speaker { Speaker }
 
 with test_tabs, Speaker = Silent {}
@@ -286,7 +287,7 @@ test "in a drift, a finger that really moves holds what a press would sound, how
     wait(600ms)
     at = beside(at, dice.float(), 7.0 * pixel_of(tab))
     tab.point_at(flower(), at.x, at.y)
-    head = Head(Angle.parse(tab.value(angle_field)), 24)
+    head = Head(typed_angle.parse(tab.value(angle_field)), 24)
     seed = Disc(head).key_at(at)?.first_seed
     expect now_sounding() == (if seed is some(held) { [hertz_of(head, held)] } else { [] })
     met.add(seed)
