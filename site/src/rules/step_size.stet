@@ -1,5 +1,6 @@
 // Typing the size of a step, and finding the angle that gives it.
 import ./angle { Angle }
+import ./find_angle
 import ./head { Head, SeedCount, max_seeds }
 import ./scale { Scale, Step, nearest_count, two_step_counts }
 import ./shape { gaps_are_alike, has_same_shape }
@@ -112,7 +113,7 @@ fn Stride.angle_for(self, size: Cents) -> Angle? {
   if not (0 < size.units < octave) { return none }
   top = if @angles > 0 { @turns * octave + size.units } else { -@turns * octave - size.units }
   bottom = @angles.abs() * octave
-  if 0 <= top < bottom { Angle.nearest(top, bottom) } else { none }
+  if 0 <= top < bottom { find_angle.nearest(top, bottom) } else { none }
 }
 
 fn gap_of(scale: Scale, step: Step) -> Int {

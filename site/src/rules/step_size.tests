@@ -117,7 +117,7 @@ test "any size gives the angle that laying out the steps does, in any mode" (
     found = some(resized(scale, step, Cents.units(size)).head.angle) catch _ { none }
     if slow_angle(scale, step, size) is some((top, bottom)) {
       // Only an angle with so few parts can level the steps or merge two seeds.
-      nearest = Angle.nearest(top, bottom)
+      nearest = find_angle.nearest(top, bottom)
       expect found == if (nearest?.parts else 1) <= scale.size() { none } else { nearest }
     } else if found is some(angle) {
       // The scale can't be turned, but the size is as near to its own as the parts allow.

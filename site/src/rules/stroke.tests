@@ -1,4 +1,5 @@
 import ./angle { Angle }
+import ./find_angle
 import ./head { Head, SeedCount }
 
 // Seeds and petals crowd together when the angle is within a degree of a simple fraction.
@@ -6,7 +7,7 @@ type Simple = Int where 1 <= it <= 12
 data Crowding { share: u8, parts: Simple, offset: i8 }
 
 fn Crowding.angle(self) -> Angle {
-  Angle.from_ticks(Angle(@share, @parts).ticks() + 8 * Int(@offset))
+  find_angle.from_ticks(Angle(@share, @parts).ticks() + 8 * Int(@offset))
 }
 
 // A straight stroke through a point, by its direction and how far it goes on either side.

@@ -2,6 +2,7 @@
 import decimal { Unbounded }
 import ./angle { Angle, Parts, ticks_per_degree }
 import ./factors { canceling_leaves_lowest_terms, no_smaller_bottom }
+import ./find_angle
 
 pub table Refusal | advice: Str {
   unreadable      | "Type a fraction (7/12), a share of a turn (0.25) or degrees (137.5°)."
@@ -57,5 +58,5 @@ pub proof fn fitting_share_is_exact(units: Int, share: Int, parts: Parts) {
 
 fn from_degrees(degrees: F64) -> Angle {
   if not (0.0 <= degrees <= 360.0) { fail Refusal.beyond_a_turn }
-  Angle.from_ticks((degrees * F64(ticks_per_degree)).round().to_int_clamped())
+  find_angle.from_ticks((degrees * F64(ticks_per_degree)).round().to_int_clamped())
 }

@@ -32,8 +32,8 @@ test "a share of a turn that doesn't fit is rounded as its degrees are" (pick: u
 
 test "a number from 1 up is degrees, and so is any with their sign" (tick: Parts) {
   number = "{tick / 1000}.{(tick % 1000).zero_pad(3)}"
-  for sign in ["°", " °"] { expect parse(number + sign) == Angle.from_ticks(tick) }
-  if tick >= 1000 { expect parse(number) == Angle.from_ticks(tick) }
+  for sign in ["°", " °"] { expect parse(number + sign) == find_angle.from_ticks(tick) }
+  if tick >= 1000 { expect parse(number) == find_angle.from_ticks(tick) }
 }
 
 expect parse(each("2.5e-1", " +.25 ")) == Angle(1, 4)

@@ -4,6 +4,7 @@
 // drawn and played. `scale`, `scale_size` and `mode` are the ones in use.
 import ../rules/angle { Angle }
 import ../rules/disc { Disc }
+import ../rules/find_angle
 import ../rules/head { Head, SeedCount, max_seeds }
 import ../rules/mode as modes { Mode }
 import ../rules/preset { Preset }
@@ -55,7 +56,7 @@ pub fn set_angle(to: Angle) { @angle = to }
 
 pub fn turn_by(ticks: Int) {
   // A typed fraction may lie between two ticks, and only a real turn should round it.
-  if ticks != 0 { set_angle(Angle.from_ticks(@angle.ticks() + ticks)) }
+  if ticks != 0 { set_angle(find_angle.from_ticks(@angle.ticks() + ticks)) }
 }
 
 pub fn narrow() { turn_by(-nudge_ticks) }

@@ -1,6 +1,7 @@
 // The controls that set the angle.
 import icons { Icon }
 import ../rules/angle { Angle, ticks_per_turn }
+import ../rules/find_angle
 import ../rules/note { cents }
 import ../rules/preset { Preset, story }
 import ../state/commands
@@ -43,7 +44,7 @@ view Slider() {
       step={slider_step}
       value={tuning.angle.ticks()}
       on.keydown={commands.share_arrows(event)}
-      on.input={tuning.set_angle(Angle.from_ticks(value))}
+      on.input={tuning.set_angle(find_angle.from_ticks(value))}
     />
     <button class="icon small ghost" aria-label="Widen the angle" on.click={tuning.widen()}>
       <Icon name={icons.plus}/>
