@@ -59,12 +59,7 @@ spec fn height(scale: Scale, note: Note) -> Int {
 }
 
 pub fn Layout.note_at(self, place: Place) -> Note? {
-  // A typing key never plays anything but a note of the scale.
-  claim if result is some(note) {
-    any key in @scale.head.keys { key.first_seed == note.seed }
-  }
-
-  // It's just so many notes up, and is blank only if that's four octaves or more.
+  // It's a note of the scale, just so many up, and is blank only if that's four octaves or more.
   spec keys = @scale.head.keys
   claim (result is none) == (steps_up(self, place) >= 4 * keys.size)
   claim if result is some(note) {
