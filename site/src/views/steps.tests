@@ -17,6 +17,17 @@ test "a large step of 193.2 gives meantone, which plays at once and goes into th
   expect (tab.copied() else "").ends_with("?angle=1161/2000&seeds=24&scale=7&mode=2")
 }
 
+test "the example in README.md plays a major scale, a minor one and then meantone" {
+  tab = open_tab("/")
+  tab.click("Piano")
+  expect typed(tab, "asdfghjk") == [261.6, 293.7, 329.6, 349.2, 392.0, 440.0, 493.9, 523.3]
+  expect typed(tab, "]]]asdfghjk") == [261.6, 293.7, 311.1, 349.2, 392.0, 415.3, 466.2, 523.3]
+  expect shown_mode(tab) == ["Mode 5 of 7", "Minor"] and typed(tab, "[[[") == []
+  enter(tab, large_field, "193.2")
+  expect tab.value(angle_field) == "1161/2000"
+  expect typed(tab, "asdfghjk") == [261.6, 292.5, 327.0, 349.9, 391.2, 437.4, 489.1, 523.3]
+}
+
 test "either step sets the angle, exactly if that fits, and the other changes to suit" {
   tab = open_diatonic(2)
   enter(tab, small_field, "90¢")
