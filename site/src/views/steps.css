@@ -19,6 +19,7 @@ form {
   white-space: nowrap;
 }
 
+/* text_field.stet sets --characters, so that a step's field grows with its text. */
 form :global(input) {
   width: calc(clamp(5, var(--characters), 9) * 1ch + 0.6rem);
   height: var(--step-field);
